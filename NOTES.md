@@ -1,0 +1,20 @@
+# Notes
+
+## Open questions about the spec
+- **How small is "a small formula"?** Taken as 1 to 16 carbons. C16H34O has a quarter of a million
+  isomers, and each further carbon multiplies that by 2.6, so a larger formula is refused at once
+  and not left to run out of memory.
+- **Which "bracket notation"?** Taken as a chain of atoms with each branch in round brackets, as in
+  SMILES: `CC(C)CO`. The hydrogens may be written too: `CH3CH(CH3)CH2OH`.
+- **What of a formula that needs a ring or a double bond, such as C4H8?** It's refused with the
+  reason. It does have isomers, so a count of 0 would mislead.
+- **Is a set with a repeat or a bad line "complete"?** Yes, if every isomer is in it. The verdict
+  names the repeats and mistakes too, and the exit code is 1.
+
+## Rules that must always hold
+1. Every atom has exactly its proper number of bonds.
+2. The same molecule, written from a different end or branch, always gets the same number.
+3. Two different molecules never get the same number.
+4. Every isomer of my formula is counted once, and nothing else is.
+5. My set is declared complete only when it contains every counted structure.
+6. A drawing shows the very molecule that its number stands for.
