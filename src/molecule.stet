@@ -1,0 +1,38 @@
+// Molecules, and the standard form that tells whether two of them are the same.
+import ./group { Group, compare, oxygen, sorted_carbon }
+
+// Two groups that are joined by their free bonds. A molecule can be written in many ways: from any
+// of its bonds, and with each carbon's branches in any order.
+pub data Molecule { left: Group, right: Group }
+
+pub fn Molecule.outranks(self, other: Molecule) -> Bool {
+  by_right = compare(@right, other.right)
+  by_right > 0 or (by_right == 0 and compare(@left, other.left) > 0)
+}
+
+// The one way of writing this molecule that all its other ways lead to. It's the highest in rank of
+// the views from its end atoms, so `right` begins at one end of the longest carbon chain.
+pub fn Molecule.standard(self) -> Molecule {
+  left = @left.sorted()
+  right = @right.sorted()
+  higher(best_view(left, right), best_view(right, left))
+}
+
+// Looks at the molecule from each end atom in `near`, and returns the highest of those views. `far`
+// is the rest of the molecule, and both groups are sorted.
+fn best_view(near: Group, far: Group) -> Molecule {
+  match near {
+    :end(_) => Molecule { left: near, right: far }
+    :oxygen(next) => best_view(next.value, oxygen(far))
+    :carbon(on) => {
+      from_first = best_view(on.first, sorted_carbon(far, on.second, on.third))
+      from_second = best_view(on.second, sorted_carbon(far, on.first, on.third))
+      from_third = best_view(on.third, sorted_carbon(far, on.first, on.second))
+      higher(higher(from_first, from_second), from_third)
+    }
+  }
+}
+
+fn higher(take a: Molecule, take b: Molecule) -> Molecule {
+  if b.outranks(a) { b } else { a }
+}
