@@ -1,0 +1,92 @@
+// Molecular formulas, such as C4H10O.
+import scan
+import ./element { Element, Halogen, read_count, read_element }
+
+// The spec asks for a small formula. NOTES.md says why this is where small ends.
+pub const max_carbons = 16
+
+pub type Carbons = Int where 1 <= it <= max_carbons
+
+// What a formula has besides carbon and hydrogen.
+pub type Family = alkane | alcohol_or_ether | halide(Halogen)
+
+// With single bonds and no rings, these two decide the number of hydrogens.
+pub data Formula { carbons: Carbons, family: Family }
+
+pub type BadFormula { pub readonly reason: Text }
+
+pub fn Formula.count(self, element: Element) -> Int {
+  match element {
+    :carbon => @carbons
+    :hydrogen => if @family is :halide(_) { 2 * @carbons + 1 } else { 2 * @carbons + 2 }
+    :oxygen => if @family is :alcohol_or_ether { 1 } else { 0 }
+    else => if @family is :halide(halogen) and halogen == element { 1 } else { 0 }
+  }
+}
+
+pub fn Formula.text(self) -> Text { formula_text(element => @count(element)) }
+
+const hill_order: List<Element> = [
+  :carbon,
+  :hydrogen,
+  :bromine,
+  :chlorine,
+  :fluorine,
+  :iodine,
+  :oxygen,
+]
+
+// Writes any counts of atoms as a formula, in the order that chemists use.
+pub fn formula_text(count: fn(Element) -> Int) -> Text {
+  hill_order.map(element => element.with_count(count(element))).join("")
+}
+
+// The elements may be in any order and may be repeated, so C2H5OH is C2H6O.
+pub fn parse_formula(text: Str) -> Formula {
+  counts = count_atoms(text) catch e { fail BadFormula { reason: e.message } }
+  carbon_count = counts.get(:carbon) else fail BadFormula { reason: "it has no carbon" }
+  carbons = Carbons.of(carbon_count)
+    else fail BadFormula { reason: "it has more than {max_carbons} carbons" }
+  formula = Formula { carbons, family: family_of(counts) }
+
+  hydrogens = counts.get(:hydrogen) else 0
+  if hydrogens != formula.count(:hydrogen) { fail wrong_hydrogens(formula, hydrogens) }
+  formula
+}
+
+fn count_atoms(text: Str) -> Map<Element, Int> {
+  var input = scan.new(text), counts = Map<Element, Int>()
+  while not input.is_at_end() {
+    element = read_element(edit input)
+    counts.get_or_insert(element, 0) += read_count(edit input)
+  }
+
+  counts
+}
+
+fn family_of(counts: Map<Element, Int>) -> Family {
+  others = counts.filter((element, _) => element is not :carbon | :hydrogen)
+  if others.values().sum() > 1 {
+    fail BadFormula { reason: "it has more than one atom of oxygen or a halogen" }
+  }
+
+  match others.keys() {
+    [] => :alkane
+    [:oxygen] => :alcohol_or_ether
+    [halogen, ..] => :halide(halogen)
+  }
+}
+
+fn wrong_hydrogens(formula: Formula, hydrogens: Int) -> BadFormula {
+  // Each ring or double bond takes the place of two hydrogens.
+  shortfall = formula.count(:hydrogen) - hydrogens
+  problem = if shortfall < 0 {
+    "it has more hydrogens than there are bonds for"
+  } else if shortfall % 2 == 0 {
+    "it would need a ring or a multiple bond"
+  } else {
+    "it would leave a bond unfilled"
+  }
+
+  BadFormula { reason: "{problem}. Did you mean {formula.text()}?" }
+}
