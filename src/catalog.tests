@@ -1,0 +1,35 @@
+import ./formula { parse_formula }
+import ./model { all_graphs, atoms, formula_of, graph_of }
+
+fn catalog_of(carbons: Int, other: Str) -> Catalog {
+  Catalog(parse_formula(formula_of(carbons, other)))
+}
+
+fn counts_up_to(carbons: Int, other: Str) -> List<Int> {
+  List.filled_by(carbons, i => Int(catalog_of(i + 1, other).count()))
+}
+
+// These are sequences A000602 and A000598 in the On-Line Encyclopedia of Integer Sequences. The
+// last list is the alcohols, which are as many as the halides, added to the ethers.
+test "the counts are the published ones" {
+  expect counts_up_to(12, "") == [1, 1, 1, 2, 3, 5, 9, 18, 35, 75, 159, 355]
+  expect counts_up_to(10, each("F", "Cl", "Br", "I")) == [1, 1, 2, 4, 8, 17, 39, 89, 211, 507]
+  expect counts_up_to(10, "O") == [1, 2, 3, 7, 14, 32, 72, 171, 405, 989]
+}
+
+test "the isomers are the model's, each once" {
+  carbons = each(1..=7)
+  other = each("", "O", "Cl")
+  catalog = catalog_of(carbons, other)
+  listed = List.filled_by(catalog.count(), i => graph_of(catalog.isomer(i + 1)).key())
+  expect listed.sorted() == all_graphs(atoms(carbons, other)).map(graph => graph.key()).sorted()
+}
+
+test "an isomer has its own number, and none under another formula" {
+  catalog = catalog_of(6, "Br")
+  for number in 1..=catalog.count() {
+    expect catalog.number_of(catalog.isomer(number)) == number
+    expect catalog_of(6, "I").number_of(catalog.isomer(number)) is none
+    expect catalog_of(5, "Br").number_of(catalog.isomer(number)) is none
+  }
+}

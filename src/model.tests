@@ -1,0 +1,97 @@
+// A slow and obvious model of the spec, which shares no logic with the program: a molecule is a
+// list of atoms, each with a list of its neighbors. Hydrogens are left out.
+import ./group { Group }
+import ./molecule { Molecule }
+
+pub data Graph { symbols: List<Text> = [], neighbors: List<List<Int>> = [] }
+
+pub fn proper_bonds(symbol: Str) -> Int {
+  match symbol {
+    "C" => 4
+    "O" => 2
+    else => 1
+  }
+}
+
+pub fn Graph.add_atom(edit self, symbol: Str) -> Int {
+  @symbols.push(symbol)
+  @neighbors.push([])
+  @symbols.size - 1
+}
+
+pub fn Graph.add_bond(edit self, a: Int, b: Int) {
+  @neighbors[a].push(b)
+  @neighbors[b].push(a)
+}
+
+pub fn Graph.hydrogens(self, atom: Int) -> Int {
+  proper_bonds(@symbols[atom]) - @neighbors[atom].size
+}
+
+// Two graphs have the same key just when they're the same molecule.
+pub fn Graph.key(self) -> Text {
+  keys = List.filled_by(@symbols.size, atom => @key_from(atom, none))
+  keys.min() else panic("a molecule has an atom")
+}
+
+fn Graph.key_from(self, atom: Int, parent: Int?) -> Text {
+  branches = @neighbors[atom].filter(next => next != parent).map(next => @key_from(next, atom))
+  "({@symbols[atom]}{branches.sorted().join("")})"
+}
+
+// Every molecule of these atoms, once. Each is grown an atom at a time, from any atom, in any
+// order.
+pub fn all_graphs(symbols: [Text]) -> List<Graph> {
+  var found = Map<Text, Graph>()
+  if symbols.size == 1 { return [Graph { symbols: [symbols[0]], neighbors: [[]] }] }
+  for last in Set.of(symbols) {
+    var others = copy symbols
+    _ = others.remove(symbols.find(last) else panic("it came from the list"))
+    for smaller in all_graphs(others) {
+      for atom in 0..smaller.symbols.size {
+        if smaller.hydrogens(atom) == 0 { continue }
+        var graph = smaller
+        graph.add_bond(atom, graph.add_atom(last))
+        found[graph.key()] = graph
+      }
+    }
+  }
+
+  found.values()
+}
+
+pub fn graph_of(molecule: Molecule) -> Graph {
+  var graph = Graph {}
+  left = add_group(edit graph, molecule.left)
+  right = add_group(edit graph, molecule.right)
+  if left is some(a) and right is some(b) { graph.add_bond(a, b) }
+  graph
+}
+
+fn add_group(edit graph: Graph, group: Group) -> Int? {
+  (symbol, branches): (Str, List<Group>) = match group {
+    :end(:hydrogen) => return none
+    :end(halogen) => (halogen.symbol, [])
+    :oxygen(next) => ("O", [next.value])
+    :carbon(on) => ("C", [on.first, on.second, on.third])
+  }
+
+  atom = graph.add_atom(symbol)
+  for branch in branches {
+    if add_group(edit graph, branch) is some(next) { graph.add_bond(atom, next) }
+  }
+
+  atom
+}
+
+// The atoms of a formula: this many carbons, and `other` unless it's empty.
+pub fn atoms(carbons: Int, other: Str) -> List<Text> {
+  var symbols = List.filled_by(carbons, _ => Text("C"))
+  if not other.is_empty() { symbols.push(other) }
+  symbols
+}
+
+// The formula of those atoms.
+pub fn formula_of(carbons: Int, other: Str) -> Text {
+  "C{carbons}H{2 * carbons + if other is "" | "O" { 2 } else { 1 }}{other}"
+}
