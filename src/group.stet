@@ -23,6 +23,15 @@ pub fn Group.element(self) -> Element {
   }
 }
 
+// The groups on that atom's other bonds.
+pub fn Group.branches(self) -> List<Group> {
+  match self {
+    :end(_) => []
+    :oxygen(next) => [next.value]
+    :carbon(on) => [on.first, on.second, on.third]
+  }
+}
+
 // Returns a number above zero if `a` outranks `b`, zero if they're equal, and else one below zero.
 // First branches are compared first, so of two sorted groups, the longer carbon chain wins.
 pub fn compare(a: Group, b: Group) -> Int {

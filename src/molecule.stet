@@ -5,6 +5,9 @@ import ./group { Group, compare, oxygen, sorted_carbon }
 // of its bonds, and with each carbon's branches in any order.
 pub data Molecule { left: Group, right: Group }
 
+// The groups around the first atom of `right`, which is where writing and drawing begin.
+pub fn Molecule.first_branches(self) -> List<Group> { @right.branches() + [@left] }
+
 pub fn Molecule.outranks(self, other: Molecule) -> Bool {
   by_right = compare(@right, other.right)
   by_right > 0 or (by_right == 0 and compare(@left, other.left) > 0)

@@ -1,0 +1,113 @@
+import ./catalog { Catalog }
+import ./formula { parse_formula }
+import ./model { Graph, all_graphs, atoms, formula_of, graph_of }
+
+fn standard_text(text: Str) -> Text {
+  molecule = parse_structure(text) catch e { return "{e.column}: {e.message}" }
+  structure_text(molecule.standard())
+}
+
+fn listed(formula: Str) -> Text {
+  catalog = Catalog(parse_formula(formula))
+  List.filled_by(catalog.count(), i => structure_text(catalog.isomer(i + 1))).join(" ")
+}
+
+// Every way to write the part of a graph that begins at `atom`: its branches in every order.
+fn spellings(graph: Graph, atom: Int, parent: Int?, shows_hydrogens: Bool) -> List<Text> {
+  hydrogens = if shows_hydrogens { graph.hydrogens(atom) } else { 0 }
+  label = graph.symbols[atom] + if hydrogens == 0 { "" } else { "H{hydrogens}" }
+  branches = graph.neighbors[atom].filter(next => next != parent)
+  endings(graph, atom, branches, shows_hydrogens).map(ending => label + ending)
+}
+
+fn endings(graph: Graph, atom: Int, branches: [Int], shows_hydrogens: Bool) -> List<Text> {
+  if branches.is_empty() { return [""] }
+  if branches is [last] { return spellings(graph, last, atom, shows_hydrogens) }
+  branches.flat_map(first => {
+    rests = endings(graph, atom, branches.filter(other => other != first), shows_hydrogens)
+    spellings(graph, first, atom, shows_hydrogens)
+      .flat_map(text => rests.map(rest => "({text}){rest}"))
+  })
+}
+
+test "a molecule gets one number, from every atom and with its branches in every order" {
+  carbons = each(1..=6)
+  other = each("", "O", "Br")
+  shows_hydrogens = each(false, true)
+  catalog = Catalog(parse_formula(formula_of(carbons, other)))
+  for graph in all_graphs(atoms(carbons, other)) {
+    expected = List
+      .filled_by(catalog.count(), i => i + 1)
+      .first_where(number => graph_of(catalog.isomer(number)).key() == graph.key())
+    expect expected is not none
+    for atom in 0..graph.symbols.size {
+      for text in spellings(graph, atom, none, shows_hydrogens) {
+        expect catalog.number_of(parse_structure(text)) == expected
+      }
+    }
+  }
+}
+
+test "an isomer reads back from its text" {
+  catalog = Catalog(parse_formula(each("C10H22", "C8H18O", "C8H17Cl")))
+  for number in 1..=catalog.count() {
+    expect parse_structure(structure_text(catalog.isomer(number))).standard()
+      == catalog.isomer(number)
+  }
+}
+
+test "the longest chains are numbered first, and alcohols before ethers" {
+  expect listed("C6H14") == "CCCCCC CCCC(C)C CCC(C)CC CCC(C)(C)C CC(C)C(C)C"
+  expect listed("C4H9Cl") == "CCCCCl CCC(Cl)C CC(C)CCl CC(C)(Cl)C"
+  expect listed("C4H10O") == "CCCCO CCC(O)C CC(C)CO CC(C)(O)C CCCOC CC(OC)C CCOCC"
+}
+
+test "hydrogens, dashes and repeated branches may be written" {
+  expect standard_text(each("CCO", "CCOH", "HOCH2CH3", "CH3-CH2-OH", "C(-O)-C")) == "CCO"
+  expect standard_text(each("CH3C(CH3)2CH3", "C(CH3)4", "C(C)(C)(C)(C)")) == "CC(C)(C)C"
+}
+
+test "an atom with the wrong number of bonds is refused" {
+  expect standard_text("CC(C)(C)(C)C") == "2: this C has 5 bonds, but must have 4"
+  expect standard_text("CO(C)C") == "2: this O has 3 bonds, but must have 2"
+  expect standard_text("CClC") == "2: this Cl has 2 bonds, but must have 1"
+  expect standard_text("CH3CH3CH3") == "4: this C has 5 bonds, but must have 4"
+  expect standard_text("CH3C(CH3)CH3") == "4: this C has 3 bonds, but must have 4"
+  expect standard_text("CH3CH2O") == "7: this O has 1 bond, but must have 2"
+  expect standard_text("CH4294967295") == "1: this C has 4,294,967,295 bonds, but must have 4"
+}
+
+test "a mistake is reported with its column" {
+  expect standard_text(each("C=C", "C#C")) == "2: only single bonds are allowed"
+  expect standard_text("C1CC1") == "2: a number can't go here, and rings aren't allowed"
+  expect standard_text("CC ethane") == "3: a structure has no spaces, and a note begins with #"
+  expect standard_text("CC(C") == "3: this bracket is never closed"
+  expect standard_text("CC)C") == "3: this bracket was never opened"
+  expect standard_text(each("C()C", "C-", "CCé")) == "3: expected an element, such as C, O or Cl"
+  expect standard_text("CCN") == "3: N isn't one of C, H, O, F, Cl, Br and I"
+}
+
+test "a huge structure is refused" {
+  text = each(
+    "C".repeat(100_000),
+    "C(".repeat(100_000),
+    "C(C)4000000000",
+    "C(".repeat(30) + "C" + ")3".repeat(30),
+  )
+  expect standard_text(text).ends_with("this is larger than any formula that's allowed")
+}
+
+table Token | text: Str {
+  carbon    | "C"
+  oxygen    | "O"
+  chlorine  | "Cl"
+  hydrogen  | "H"
+  two       | "2"
+  open      | "("
+  close     | ")"
+  dash      | "-"
+}
+
+test "any run of tokens is read or refused" (tokens: List<Token>) {
+  _ = standard_text(tokens.map(token => token.text).join(""))
+}
