@@ -10,6 +10,26 @@ test "count prints the number of isomers" with scenarios {
   })
 }
 
+test "draw numbers and draws every isomer" with scenarios {
+  expected = """
+    C4H10 has 2 isomers.
+
+    Isomer 1: CCCC
+
+        CH3-CH2-CH2-CH3
+
+    Isomer 2: CC(C)C
+
+        CH3-CH--CH3
+            |
+            CH3
+
+    """
+  with_tool(() => {
+    expect run_command("draw C4H10") == CommandResult { stdout: expected }
+  })
+}
+
 test "a bad formula or command line exits with 2" with scenarios {
   with_tool(() => {
     expect run_command("count C4H8") == CommandResult {
