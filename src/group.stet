@@ -32,6 +32,16 @@ pub fn Group.branches(self) -> List<Group> {
   }
 }
 
+pub fn Group.count(self, element: Element) -> Int {
+  own = if @element() == element { 1 } else { 0 }
+  match self {
+    :end(_) => own
+    :oxygen(next) => own + next.value.count(element)
+    :carbon(on) =>
+      own + on.first.count(element) + on.second.count(element) + on.third.count(element)
+  }
+}
+
 // Returns a number above zero if `a` outranks `b`, zero if they're equal, and else one below zero.
 // First branches are compared first, so of two sorted groups, the longer carbon chain wins.
 pub fn compare(a: Group, b: Group) -> Int {

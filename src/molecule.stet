@@ -1,9 +1,14 @@
 // Molecules, and the standard form that tells whether two of them are the same.
+import ./element { Element }
 import ./group { Group, compare, oxygen, sorted_carbon }
 
 // Two groups that are joined by their free bonds. A molecule can be written in many ways: from any
 // of its bonds, and with each carbon's branches in any order.
 pub data Molecule { left: Group, right: Group }
+
+pub fn Molecule.count(self, element: Element) -> Int {
+  @left.count(element) + @right.count(element)
+}
 
 // The groups around the first atom of `right`, which is where writing and drawing begin.
 pub fn Molecule.first_branches(self) -> List<Group> { @right.branches() + [@left] }

@@ -9,3 +9,18 @@ expect_equal() {
 expect_equal "$("$PROGRAM" count C16H34)" 10359
 expect_equal "$("$PROGRAM" count C16H33Cl)" 124906
 expect_equal "$("$PROGRAM" count C16H34O)" 251275
+
+# The structures that draw prints are a complete set.
+"$PROGRAM" draw C16H34O > drawn
+sed -n 's/^Isomer [0-9]*: //p' drawn > set
+"$PROGRAM" check C16H34O set > checked
+expect_equal "$(tail -n 1 checked)" \
+  'Complete: 251,275 of 251,275 isomers of C16H34O, with 0 repeats and 0 mistakes.'
+
+# It's incomplete once one of them is swapped for the first, written from its other end.
+code=0
+sed '200000s/.*/OCCCCCCCCCCCCCCCC/' set | "$PROGRAM" check C16H34O > checked || code=$?
+expect_equal "$code" 1
+expect_equal "$(grep '^Missing' checked)" "Missing isomer 200000: $(sed -n 200000p set)"
+expect_equal "$(tail -n 1 checked)" \
+  'Incomplete: 251,274 of 251,275 isomers of C16H34O, with 1 repeat and 0 mistakes.'
