@@ -3,6 +3,8 @@
 // neither a ring nor an atom with the wrong number of bonds can be built.
 import ./element { Element, Univalent }
 
+part proofs/group
+
 pub type Group = end(Univalent) | oxygen(Frozen<Group>) | carbon(Frozen<Branches>)
 pub data Branches { first: Group, second: Group, third: Group }
 
@@ -45,6 +47,8 @@ pub fn Group.count(self, element: Element) -> Int {
 // Returns a number above zero if `a` outranks `b`, zero if they're equal, and else one below zero.
 // First branches are compared first, so of two sorted groups, the longer carbon chain wins.
 pub fn compare(a: Group, b: Group) -> Int {
+  claim result == rank_difference(a, b)
+
   if a is :oxygen(next_a) and b is :oxygen(next_b) { return compare(next_a.value, next_b.value) }
   if a is :carbon(of_a) and b is :carbon(of_b) {
     by_first = compare(of_a.first, of_b.first)
@@ -59,6 +63,8 @@ pub fn compare(a: Group, b: Group) -> Int {
 
 // A carbon with these three branches, from the highest in rank to the lowest.
 pub fn sorted_carbon(a: Group, b: Group, c: Group) -> Group {
+  claim result == ranked_carbon(a, b, c)
+
   if compare(a, b) >= 0 { insert_branch(a, b, c) } else { insert_branch(b, a, c) }
 }
 
@@ -74,6 +80,8 @@ fn insert_branch(high: Group, low: Group, branch: Group) -> Group {
 
 // The same group, with the branches of every carbon in order of rank.
 pub fn Group.sorted(self) -> Group {
+  claim result == ranked(self)
+
   match self {
     :end(_) => self
     :oxygen(next) => oxygen(next.value.sorted())

@@ -1,6 +1,12 @@
 // Molecules, and the standard form that tells whether two of them are the same.
 import ./element { Element }
-import ./group { Group, compare, oxygen, sorted_carbon }
+import ./group {
+  Group, branch_order_is_ignored, carbon, compare, oxygen, rank_difference, rank_is_antisymmetric,
+  rank_is_transitive, ranked, ranked_carbon, sorted_carbon,
+}
+import ./sameness { Move, Route, followed, is_same, moved }
+
+part proofs/molecule
 
 // Two groups that are joined by their free bonds. A molecule can be written in many ways: from any
 // of its bonds, and with each carbon's branches in any order.
@@ -21,6 +27,8 @@ pub fn Molecule.outranks(self, other: Molecule) -> Bool {
 // The one way of writing this molecule that all its other ways lead to. It's the highest in rank of
 // the views from its end atoms, so `right` begins at one end of the longest carbon chain.
 pub fn Molecule.standard(self) -> Molecule {
+  claim result == standard_form(self)
+
   left = @left.sorted()
   right = @right.sorted()
   higher(best_view(left, right), best_view(right, left))
@@ -29,6 +37,8 @@ pub fn Molecule.standard(self) -> Molecule {
 // Looks at the molecule from each end atom in `near`, and returns the highest of those views. `far`
 // is the rest of the molecule, and both groups are sorted.
 fn best_view(near: Group, far: Group) -> Molecule {
+  claim result == top_view(near, far)
+
   match near {
     :end(_) => Molecule { left: near, right: far }
     :oxygen(next) => best_view(next.value, oxygen(far))
