@@ -28,6 +28,7 @@ pub fn Molecule.outranks(self, other: Molecule) -> Bool {
 // the views from its end atoms, so `right` begins at one end of the longest carbon chain.
 pub fn Molecule.standard(self) -> Molecule {
   claim result == standard_form(self)
+  claim is_same(self, result) by { standard_form_is_same(self) }
 
   left = @left.sorted()
   right = @right.sorted()

@@ -1,7 +1,9 @@
 // What it means for two molecules to be the same. Only claims use this, and it's taken from the
 // spec's words: one is the other, "written from a different end or branch".
-import ./group { carbon, oxygen }
+import ./group { Group, carbon, oxygen, ranked, ranked_carbon }
 import ./molecule { Molecule }
+
+part proofs/sameness
 
 // Changes of viewpoint, none of which makes or breaks a bond. Between them they reach every bond,
 // from both sides, with the branches of every carbon in every order.

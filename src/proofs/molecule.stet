@@ -1,5 +1,5 @@
-// No move changes the standard form. The first three spec functions follow the code of the same
-// purpose, because a proof can't look inside recursion.
+// No move changes the standard form, and moves lead to it. The spec functions follow the code of
+// the same purpose, because a proof can't look inside recursion.
 part of molecule
 
 pub spec fn standard_form(molecule: Molecule) -> Molecule {
@@ -116,10 +116,63 @@ proof fn route_keeps_standard_form(molecule: Molecule, route: Route) {
   }
 }
 
-pub proof fn same_molecules_share_a_form(a: Molecule, b: Molecule) {
+proof fn same_molecules_share_a_form(a: Molecule, b: Molecule) {
   claim if is_same(a, b) { standard_form(a) == standard_form(b) }
 
   prove every route: Route { standard_form(followed(a, route)) == standard_form(a) } by {
     route_keeps_standard_form(a, route)
   }
+}
+
+proof fn view_is_same(start: Molecule, near: Group, far: Group) {
+  claim if sameness.joins_into(start, far, near) { is_same(start, top_view(near, far)) }
+
+  sameness.turn(start, far, near)
+  if near is :oxygen(next) {
+    sameness.cross_oxygen(start, far, next.value)
+    view_is_same(start, next.value, oxygen(far))
+  }
+
+  if near is :carbon(on) {
+    sameness.swap_branches(start, far, on.first, on.second, on.third)
+    sameness.swap_branches(start, far, on.first, on.third, on.second)
+    enter_branch(start, far, on.first, on.second, on.third)
+    enter_branch(start, far, on.second, on.first, on.third)
+    enter_branch(start, far, on.third, on.first, on.second)
+    view_is_same(start, on.first, ranked_carbon(far, on.second, on.third))
+    view_is_same(start, on.second, ranked_carbon(far, on.first, on.third))
+    view_is_same(start, on.third, ranked_carbon(far, on.first, on.second))
+  }
+}
+
+proof fn enter_branch(start: Molecule, far: Group, a: Group, b: Group, c: Group) {
+  claim sameness.joins_into(start, far, carbon(a, b, c))
+    == sameness.joins_into(start, ranked_carbon(far, b, c), a)
+
+  sameness.cross_carbon(start, far, a, b, c)
+  sameness.turn(start, carbon(far, b, c), a)
+  sameness.rank_branches(start, a, far, b, c)
+  sameness.turn(start, a, ranked_carbon(far, b, c))
+}
+
+pub proof fn standard_form_is_same(molecule: Molecule) {
+  claim is_same(molecule, standard_form(molecule))
+
+  left = ranked(molecule.left)
+  right = ranked(molecule.right)
+  sameness.same_as_itself(molecule)
+  sameness.rank_both(molecule, molecule.left, molecule.right)
+  sameness.turn(molecule, left, right)
+  view_is_same(molecule, left, right)
+  view_is_same(molecule, right, left)
+}
+
+pub proof fn form_decides_sameness(a: Molecule, b: Molecule) {
+  claim (standard_form(a) == standard_form(b)) == is_same(a, b)
+
+  same_molecules_share_a_form(a, b)
+  standard_form_is_same(a)
+  standard_form_is_same(b)
+  sameness.same_is_symmetric(b, standard_form(b))
+  sameness.same_is_transitive(a, standard_form(a), b)
 }
