@@ -1,5 +1,5 @@
 import ./formula { parse_formula }
-import ./model { all_graphs, atoms, formula_of, graph_of }
+import ./model { all_graphs, formula_of, graph_of, symbols_of }
 
 fn catalog_of(carbons: Int, other: Str) -> Catalog {
   Catalog(parse_formula(formula_of(carbons, other)))
@@ -22,7 +22,8 @@ test "the isomers are the model's, each once" {
   other = each("", "O", "Cl")
   catalog = catalog_of(carbons, other)
   listed = List.filled_by(catalog.count(), i => graph_of(catalog.isomer(i + 1)).key())
-  expect listed.sorted() == all_graphs(atoms(carbons, other)).map(graph => graph.key()).sorted()
+  expect listed.sorted()
+    == all_graphs(symbols_of(carbons, other)).map(graph => graph.key()).sorted()
 }
 
 test "an isomer has its own number, and none under another formula" {

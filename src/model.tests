@@ -85,7 +85,7 @@ fn add_group(edit graph: Graph, group: Group) -> Int? {
 }
 
 // The atoms of a formula: this many carbons, and `other` unless it's empty.
-pub fn atoms(carbons: Int, other: Str) -> List<Text> {
+pub fn symbols_of(carbons: Int, other: Str) -> List<Text> {
   var symbols = List.filled_by(carbons, _ => Text("C"))
   if not other.is_empty() { symbols.push(other) }
   symbols

@@ -1,6 +1,6 @@
 import ./catalog { Catalog }
 import ./formula { parse_formula }
-import ./model { Graph, all_graphs, atoms, formula_of, graph_of }
+import ./model { Graph, all_graphs, formula_of, graph_of, symbols_of }
 
 fn standard_text(text: Str) -> Text {
   molecule = parse_structure(text) catch e { return "{e.column}: {e.message}" }
@@ -35,7 +35,7 @@ test "a molecule gets one number, from every atom and with its branches in every
   other = each("", "O", "Br")
   shows_hydrogens = each(false, true)
   catalog = Catalog(parse_formula(formula_of(carbons, other)))
-  for graph in all_graphs(atoms(carbons, other)) {
+  for graph in all_graphs(symbols_of(carbons, other)) {
     expected = List
       .filled_by(catalog.count(), i => i + 1)
       .first_where(number => graph_of(catalog.isomer(number)).key() == graph.key())
