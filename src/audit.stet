@@ -1,8 +1,13 @@
 // Compares a set of structures with the catalog.
 import scan
-import ./catalog { Catalog }
+import ./catalog { Catalog, every_number_has_an_isomer, one_number_for_each_molecule }
+import ./composition { has_formula }
 import ./entries { Entry }
+import ./formula { Formula }
 import ./molecule { Molecule }
+import ./sameness { is_same }
+
+part proofs/audit
 
 pub type Finding =
   | first(number: Int)
@@ -14,8 +19,29 @@ pub type Finding =
 pub type Audit { pub readonly findings: List<Finding>, pub readonly missing: List<Int> }
 
 pub fn Audit.new(catalog: Catalog, entries: [Entry]) -> Audit {
+  // The set is complete just when every molecule of the formula is in it, written in some way.
+  claim result.is_complete() == has_every_isomer(catalog.formula, entries) by {
+    numbers_stand_for_molecules(catalog, entries)
+  }
+
+  claim every number: Int {
+    result.missing.has(number)
+      == (1 <= number <= catalog.count() and not has_number(catalog, entries, number))
+  }
+
+  claim result.findings.size == entries.size
+  claim every i, finding in result.findings { is_right(finding, catalog, entries[i], entries[..i]) }
+
   var findings = List<Finding>(), first_lines = Map<Int, Int>()
-  for entry in entries {
+  for at, entry in entries {
+    invariant findings.size == at
+    invariant every number: Int {
+      first_lines.has(number) == has_number(catalog, entries[..at], number)
+    }
+
+    invariant every number, line in first_lines { is_on_line(catalog, entries[..at], number, line) }
+    invariant every i, finding in findings { is_right(finding, catalog, entries[i], entries[..i]) }
+
     finding = judge(catalog, entry, first_lines)
     if finding is :first(number) { first_lines[number] = entry.line_number }
     findings.push(finding)
@@ -23,6 +49,10 @@ pub fn Audit.new(catalog: Catalog, entries: [Entry]) -> Audit {
 
   var missing = List<Int>()
   for number in 1..catalog.count() + 1 {
+    invariant every other: Int {
+      missing.has(other) == (1 <= other < number and not first_lines.has(other))
+    }
+
     if not first_lines.has(number) { missing.push(number) }
   }
 
@@ -49,3 +79,38 @@ pub fn Audit.mistakes(self) -> Int {
 
 // Whether the set has every isomer once, and nothing else.
 pub fn Audit.is_perfect(self) -> Bool { @is_complete() and @repeats() == 0 and @mistakes() == 0 }
+
+spec fn has_every_isomer(formula: Formula, entries: [Entry]) -> Bool {
+  every molecule: Molecule {
+    if has_formula(molecule, formula) { has_molecule(entries, molecule) }
+  }
+}
+
+spec fn has_molecule(entries: [Entry], molecule: Molecule) -> Bool {
+  any entry in entries {
+    entry.structure is :molecule(written) and is_same(molecule, written)
+  }
+}
+
+spec fn shows(catalog: Catalog, entry: Entry, number: Int) -> Bool {
+  entry.structure is :molecule(written) and catalog.number_for(written) == number
+}
+
+spec fn has_number(catalog: Catalog, entries: [Entry], number: Int) -> Bool {
+  any entry in entries { shows(catalog, entry, number) }
+}
+
+spec fn is_on_line(catalog: Catalog, entries: [Entry], number: Int, line: Int) -> Bool {
+  any entry in entries { shows(catalog, entry, number) and entry.line_number == line }
+}
+
+spec fn is_right(finding: Finding, catalog: Catalog, entry: Entry, earlier: [Entry]) -> Bool {
+  match finding {
+    :first(number) => shows(catalog, entry, number) and not has_number(catalog, earlier, number)
+    :repeat(number, line) =>
+      shows(catalog, entry, number) and is_on_line(catalog, earlier, number, line)
+    :other_formula(molecule) =>
+      entry.structure == :molecule(molecule) and not has_formula(molecule, catalog.formula)
+    :unreadable(error) => entry.structure == :unreadable(error)
+  }
+}

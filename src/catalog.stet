@@ -36,14 +36,14 @@ pub fn Catalog.count(self) -> Size { @isomers.size }
 // Numbers begin at 1.
 pub fn Catalog.isomer(self, number: Int) -> read Molecule {
   require 1 <= number <= @count()
-  claim has_formula(result, @formula) and @number_of(result) == number
+  claim has_formula(result, @formula) and @number_for(result) == number
 
   @isomers.key_at(number - 1)
 }
 
 pub fn Catalog.number_of(self, molecule: Molecule) -> Int? {
+  claim result == @number_for(molecule)
   claim (result is not none) == has_formula(molecule, @formula)
-  claim if result is some(number) { 1 <= number <= @count() }
 
   standard = molecule.standard()
   proof same_molecules_share_a_formula(molecule, standard, @formula)
@@ -51,12 +51,31 @@ pub fn Catalog.number_of(self, molecule: Molecule) -> Int? {
   position + 1
 }
 
-// Two structures of the formula get the same number just when they're the same molecule.
+// `number_of` and `isomer`, for claims to use.
+pub spec fn Catalog.number_for(self, molecule: Molecule) -> Int? {
+  position = try @isomers.position(standard_form(molecule))
+  position + 1
+}
+
+pub spec fn Catalog.isomer_for(self, number: Int) -> Molecule {
+  require 1 <= number <= @count()
+
+  @isomers.key_at(number - 1)
+}
+
+// An isomer has a number, which another structure gets just when it's the same molecule.
 pub proof fn one_number_for_each_molecule(catalog: Catalog, a: Molecule, b: Molecule) {
   require has_formula(a, catalog.formula)
-  claim (catalog.number_of(a) == catalog.number_of(b)) == is_same(a, b)
+  claim catalog.number_for(a) is some(number) and 1 <= number <= catalog.count()
+  claim (catalog.number_for(a) == catalog.number_for(b)) == is_same(a, b)
 
   form_decides_sameness(a, b)
+}
+
+pub proof fn every_number_has_an_isomer(catalog: Catalog, number: Int) {
+  require 1 <= number <= catalog.count()
+  claim has_formula(catalog.isomer_for(number), catalog.formula)
+  claim catalog.number_for(catalog.isomer_for(number)) == number
 }
 
 // Lists every isomer in the order of their numbers, but may repeat them.

@@ -38,6 +38,8 @@ fn finding_text(finding: Finding, wanted: Formula) -> Text {
 }
 
 fn verdict(catalog: Catalog, audit: Audit) -> Text {
+  claim result.starts_with("Complete") == audit.is_complete()
+
   word = if audit.is_complete() { "Complete" } else { "Incomplete" }
   found = (catalog.count() - audit.missing.size).with_commas()
   isomers = catalog.count().with_noun("isomer", "isomers")
