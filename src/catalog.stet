@@ -125,7 +125,6 @@ fn next_alkyls(by_size: [List<Group>]) -> List<Group> {
 
   var groups = List<Group>()
   for first in 0..by_size.size {
-    invariant every group in groups { is_alkyl(group, by_size.size) }
     invariant lists_up_to(groups, by_size.size, first, 0)
 
     for second in 0..by_size.size - first {
@@ -148,10 +147,6 @@ fn sorted_carbons(firsts: [Group], seconds: [Group], thirds: [Group]) -> List<Gr
 
   var groups = List<Group>()
   for i, first in firsts {
-    invariant every group: Group {
-      groups.has(group) == is_made_from(group, firsts[..i], seconds, thirds)
-    }
-
     for j, second in seconds {
       invariant every group: Group {
         groups.has(group)

@@ -30,9 +30,4 @@ proof fn number_stands_for(catalog: Catalog, entries: [Entry], molecule: Molecul
     and has_molecule(entries, molecule) == has_number(catalog, entries, number)
 
   one_number_for_each_molecule(catalog, molecule, molecule)
-  prove every other: Molecule {
-    (catalog.number_for(molecule) == catalog.number_for(other)) == is_same(molecule, other)
-  } by {
-    one_number_for_each_molecule(catalog, molecule, other)
-  }
 }

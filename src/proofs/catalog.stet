@@ -85,7 +85,6 @@ proof fn pair_has_formula(molecule: Molecule, formula: Formula) {
   claim if is_pair(molecule, formula) { has_formula(molecule, formula) }
 
   end_atoms_fill_the_bonds(molecule.left)
-  end_atoms_fill_the_bonds(molecule.right)
 }
 
 // Steps right until the next atom isn't a carbon, heading for the oxygen or halogen if there is

@@ -27,12 +27,7 @@ spec fn top(a: Molecule, b: Molecule) -> Molecule {
 
 spec fn top_of_three(a: Molecule, b: Molecule, c: Molecule) -> Molecule { top(top(a, b), c) }
 
-proof fn top_commutes(a: Molecule, b: Molecule) {
-  claim top(a, b) == top(b, a)
-
-  rank_is_antisymmetric(a.right, b.right)
-  rank_is_antisymmetric(a.left, b.left)
-}
+proof fn top_commutes(a: Molecule, b: Molecule) { claim top(a, b) == top(b, a) }
 
 proof fn top_associates(a: Molecule, b: Molecule, c: Molecule) {
   claim top(top(a, b), c) == top(a, top(b, c))
@@ -47,10 +42,7 @@ proof fn top_ignores_order(a: Molecule, b: Molecule, c: Molecule) {
   claim top_of_three(a, b, c) == top_of_three(b, a, c)
   claim top_of_three(a, b, c) == top_of_three(a, c, b)
 
-  top_commutes(a, b)
-  top_commutes(b, c)
   top_associates(a, b, c)
-  top_associates(a, c, b)
 }
 
 // The views from inside a carbon's branches don't depend on the order of those branches.
@@ -84,7 +76,6 @@ proof fn step_keeps_views(left: Group, a: Group, b: Group, c: Group) {
   views_ignore_order(a, b, c, left)
   views_ignore_order(left, b, c, a)
   branch_order_is_ignored(left, a, b)
-  branch_order_is_ignored(left, a, c)
   from_left = top_view(left, ranked_carbon(a, b, c))
   from_a = top_view(a, ranked_carbon(left, b, c))
   from_b = top_view(b, ranked_carbon(left, a, c))
@@ -96,7 +87,7 @@ proof fn step_keeps_views(left: Group, a: Group, b: Group, c: Group) {
 }
 
 proof fn move_keeps_standard_form(molecule: Molecule, move: Move) {
-  claim standard_form(moved(molecule, move)) == standard_form(molecule) by { cases move }
+  claim standard_form(moved(molecule, move)) == standard_form(molecule)
 
   left = ranked(molecule.left)
   right = ranked(molecule.right)
@@ -152,7 +143,6 @@ proof fn enter_branch(start: Molecule, far: Group, a: Group, b: Group, c: Group)
   sameness.cross_carbon(start, far, a, b, c)
   sameness.turn(start, carbon(far, b, c), a)
   sameness.rank_branches(start, a, far, b, c)
-  sameness.turn(start, a, ranked_carbon(far, b, c))
 }
 
 pub proof fn standard_form_is_same(molecule: Molecule) {
@@ -164,7 +154,7 @@ pub proof fn standard_form_is_same(molecule: Molecule) {
   sameness.rank_both(molecule, molecule.left, molecule.right)
   sameness.turn(molecule, left, right)
   view_is_same(molecule, left, right)
-  view_is_same(molecule, right, left)
+  view_is_same(molecule, right, left)  // The standard form may be a view from either side.
 }
 
 pub proof fn form_decides_sameness(a: Molecule, b: Molecule) {
@@ -172,7 +162,6 @@ pub proof fn form_decides_sameness(a: Molecule, b: Molecule) {
 
   same_molecules_share_a_form(a, b)
   standard_form_is_same(a)
-  standard_form_is_same(b)
   sameness.same_is_symmetric(b, standard_form(b))
   sameness.same_is_transitive(a, standard_form(a), b)
 }

@@ -59,7 +59,6 @@ pub proof fn cross_oxygen(start: Molecule, left: Group, next: Group) {
   same_after_move(start, Molecule { left, right: oxygen(next) }, :step_right)
   turn(start, oxygen(left), next)
   same_after_move(start, Molecule { left: next, right: oxygen(left) }, :step_right)
-  turn(start, oxygen(next), left)
 }
 
 pub proof fn cross_carbon(start: Molecule, left: Group, a: Group, b: Group, c: Group) {
@@ -68,7 +67,6 @@ pub proof fn cross_carbon(start: Molecule, left: Group, a: Group, b: Group, c: G
   same_after_move(start, Molecule { left, right: carbon(a, b, c) }, :step_right)
   turn(start, carbon(left, b, c), a)
   same_after_move(start, Molecule { left: a, right: carbon(left, b, c) }, :step_right)
-  turn(start, carbon(a, b, c), left)
 }
 
 pub proof fn swap_branches(start: Molecule, left: Group, a: Group, b: Group, c: Group) {
@@ -85,7 +83,6 @@ pub proof fn rank_branches(start: Molecule, left: Group, a: Group, b: Group, c: 
   claim joins_into(start, left, ranked_carbon(a, b, c)) == joins_into(start, left, carbon(a, b, c))
 
   swap_branches(start, left, a, b, c)
-  swap_branches(start, left, b, a, c)
   swap_branches(start, left, a, c, b)
   swap_branches(start, left, b, c, a)
 }
@@ -126,8 +123,10 @@ pub proof fn rank_both(start: Molecule, left: Group, right: Group) {
   claim joins_into(start, ranked(left), ranked(right)) == joins_into(start, left, right)
 
   rank_right(start, left, right)
+
+  // The left group is sorted by turning around, sorting it on the right and turning back.
   turn(start, left, ranked(right))
-  rank_right(start, ranked(right), left)
+  rank_right(start, ranked(right), left)  // This is the old left group.
   turn(start, ranked(right), ranked(left))
 }
 
