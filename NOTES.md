@@ -18,3 +18,14 @@
 4. Every isomer of my formula is counted once, and nothing else is.
 5. My set is declared complete only when it contains every counted structure.
 6. A drawing shows the very molecule that its number stands for.
+
+## Other rules that a user would notice
+- An isomer's number depends only on the formula, and never on the set. Alcohols come before
+  ethers, and within each kind, longer carbon chains come first.
+- A formula with oxygen covers both alcohols and ethers, even if it's written as C4H9OH.
+- A formula's elements may be in any order and may be repeated. Symbols are case-sensitive.
+- A formula needs a carbon, so H2O and HCl are refused.
+- A line that can't be read, or has another formula, is a mistake. It stands for no isomer, and the
+  rest of the set is still checked.
+- A bond may be written as a dash, as in `CH3-CH2-OH`. A structure begins with an atom, so
+  `(CH3)2CHOH` and `H3C-CH3` are refused.
