@@ -1,8 +1,8 @@
 // Molecules, and the standard form that tells whether two of them are the same.
 import ./element { Element }
 import ./group {
-  Group, branch_order_is_ignored, carbon, compare, oxygen, rank_difference, rank_is_antisymmetric,
-  rank_is_transitive, ranked, ranked_carbon, sorted_carbon,
+  Group, branch_order_is_ignored, carbon, compare, oxygen, rank_difference, rank_is_transitive,
+  ranked, ranked_carbon, sorted_carbon,
 }
 import ./sameness { Move, Route, followed, is_same, moved }
 
