@@ -1,6 +1,6 @@
 import ./catalog { Catalog }
 import ./formula { parse_formula }
-import ./model { Graph, formula_of, graph_of }
+import ./model { Graph, formula_of, graph_of, other_atoms }
 import ./notation { parse_structure }
 
 fn drawing_of(structure: Str) -> Text { draw(parse_structure(structure).standard()) }
@@ -62,7 +62,7 @@ fn read_drawing(drawing: Str) -> Graph {
 }
 
 test "every drawing reads back as its molecule" {
-  catalog = Catalog(parse_formula(formula_of(each(1..=10), each("", "O", "Cl"))))
+  catalog = Catalog(parse_formula(formula_of(each(1..=10), each(other_atoms))))
   for number in 1..=catalog.count() {
     isomer = catalog.isomer(number)
     expect read_drawing(draw(isomer)).key() == graph_of(isomer).key()

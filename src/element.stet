@@ -22,14 +22,16 @@ const small_letters = ascii_set_where(c => c is 'a'..='z')
 
 // Reads a symbol, such as C or Cl.
 pub fn read_element(edit input: scan.Scanner) -> Element {
+  // The element is the one whose symbol was read, and nothing more was read.
+  claim if succeeds { (old input).rest == result.symbol + input.rest }
+
   start = input.offset()
   if input.peek() is not some('A'..='Z') {
     fail input.error("expected an element, such as C, O or Cl")
   }
 
-  _ = input.next()
-  input.skip_while(small_letters)
-  symbol = input.text_since(start)
+  symbol = input.rest[..input.rest.skip(1, small_letters)]
+  _ = input.eat(symbol)
   Element.all.first_where(element => element.symbol == symbol)
     else fail input.error_at(start, "{symbol} isn't one of C, H, O, F, Cl, Br and I")
 }

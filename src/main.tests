@@ -84,6 +84,35 @@ test "a set passes only if it's complete and has nothing extra" with scenarios {
   })
 }
 
+test "one halogen never stands for another" with scenarios {
+  wanted = each("F", "Cl", "Br", "I")
+  written = each("F", "Cl", "Br", "I")
+  expected = if written == wanted {
+    """
+      Line 1: CC{wanted} is isomer 1.
+
+      Complete: 1 of 1 isomer of C2H5{wanted}, with 0 repeats and 0 mistakes.
+
+      """
+  } else {
+    """
+      Line 1: CC{written} is a mistake: it's C2H5{written}, not C2H5{wanted}.
+
+      Missing isomer 1: CC{wanted}
+
+          CH3-CH2-{wanted}
+
+      Incomplete: 0 of 1 isomer of C2H5{wanted}, with 0 repeats and 1 mistake.
+
+      """
+  }
+
+  with_tool(() => {
+    expect run_command("check C2H5{wanted}", input: "CC{written}")
+      == CommandResult { exit_code: if written == wanted { 0 } else { 1 }, stdout: expected }
+  })
+}
+
 test "a line of stray bytes is a mistake, and can't reach the terminal" with scenarios {
   with_tool(() => {
     checked = run_command("check CH4", input: ['C', 0x1b, 0xff, '\n', 'C'])

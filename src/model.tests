@@ -5,6 +5,9 @@ import ./molecule { Molecule }
 
 pub data Graph { symbols: List<Text> = [], neighbors: List<List<Int>> = [] }
 
+// What a formula may have besides carbon and hydrogen.
+pub const other_atoms: List<Text> = ["", "O", "F", "Cl", "Br", "I"]
+
 pub fn proper_bonds(symbol: Str) -> Int {
   match symbol {
     "C" => 4
@@ -71,7 +74,11 @@ pub fn graph_of(molecule: Molecule) -> Graph {
 fn add_group(edit graph: Graph, group: Group) -> Int? {
   (symbol, branches): (Str, List<Group>) = match group {
     :end(:hydrogen) => return none
-    :end(halogen) => (halogen.symbol, [])
+    :end(:fluorine) => ("F", [])
+    :end(:chlorine) => ("Cl", [])
+    :end(:bromine) => ("Br", [])
+    :end(:iodine) => ("I", [])
+    :end(_) => panic("an end atom makes one bond")
     :oxygen(next) => ("O", [next.value])
     :carbon(on) => ("C", [on.first, on.second, on.third])
   }

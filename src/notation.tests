@@ -1,6 +1,6 @@
 import ./catalog { Catalog }
 import ./formula { parse_formula }
-import ./model { Graph, all_graphs, formula_of, graph_of, symbols_of }
+import ./model { Graph, all_graphs, formula_of, graph_of, other_atoms, symbols_of }
 
 fn standard_text(text: Str) -> Text {
   molecule = parse_structure(text) catch e { return "{e.column}: {e.message}" }
@@ -32,7 +32,7 @@ fn endings(graph: Graph, atom: Int, branches: [Int], shows_hydrogens: Bool) -> L
 
 test "a molecule gets one number, from every atom and with its branches in every order" {
   carbons = each(1..=6)
-  other = each("", "O", "Br")
+  other = each(other_atoms)
   shows_hydrogens = each(false, true)
   catalog = Catalog(parse_formula(formula_of(carbons, other)))
   for graph in all_graphs(symbols_of(carbons, other)) {
@@ -49,7 +49,8 @@ test "a molecule gets one number, from every atom and with its branches in every
 }
 
 test "an isomer reads back from its text" {
-  catalog = Catalog(parse_formula(each("C10H22", "C8H18O", "C8H17Cl")))
+  catalog =
+    Catalog(parse_formula(each("C10H22", "C8H18O", "C8H17F", "C8H17Cl", "C8H17Br", "C8H17I")))
   for number in 1..=catalog.count() {
     expect parse_structure(structure_text(catalog.isomer(number))).standard()
       == catalog.isomer(number)
