@@ -1,5 +1,5 @@
 import ./formula { parse_formula }
-import ./model { all_graphs, formula_of, graph_of, symbols_of }
+import /test/model { all_graphs, formula_of, graph_of, symbols_of }
 
 fn catalog_of(carbons: Int, other: Str) -> Catalog {
   Catalog(parse_formula(formula_of(carbons, other)))

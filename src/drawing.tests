@@ -1,6 +1,6 @@
 import ./catalog { Catalog }
 import ./formula { parse_formula }
-import ./model { Graph, formula_of, graph_of, other_atoms }
+import /test/model { Graph, formula_of, graph_of, other_atoms }
 import ./notation { parse_structure }
 
 fn drawing_of(structure: Str) -> Text { draw(parse_structure(structure).standard()) }

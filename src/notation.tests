@@ -1,6 +1,7 @@
 import ./catalog { Catalog }
 import ./formula { parse_formula }
-import ./model { Graph, all_graphs, formula_of, graph_of, other_atoms, symbols_of }
+import /test/model { Graph, all_graphs, formula_of, graph_of, other_atoms, symbols_of }
+import /test/structure_model { read_structure }
 
 fn standard_text(text: Str) -> Text {
   molecule = parse_structure(text) catch e { return "{e.column}: {e.message}" }
@@ -88,6 +89,11 @@ test "a mistake is reported with its column" {
   expect standard_text("CCN") == "3: N isn't one of C, H, O, F, Cl, Br and I"
 }
 
+test "the largest structure is read, even with each hydrogen as a branch" {
+  text = "H" + each("C(H)(H)", "C(H)2").repeat(16) + "O-H"
+  expect standard_text(text) == "C".repeat(16) + "O"
+}
+
 test "a huge structure is refused" {
   text = each(
     "C".repeat(100_000),
@@ -96,6 +102,34 @@ test "a huge structure is refused" {
     "C(".repeat(30) + "C" + ")3".repeat(30),
   )
   expect standard_text(text).ends_with("this is larger than any formula that's allowed")
+}
+
+// The program and the model both refuse the text, or both read it as the same molecule.
+fn expect_model_agrees(text: Str) {
+  expected = read_structure(text)
+  key: Text? = graph_of(parse_structure(text)).key() catch e {
+    if e.message.starts_with("this is larger") and expected?.is_too_large() == true { return }
+    none
+  }
+
+  expect (text, key) == (text, expected?.key())
+}
+
+// Each _ stands for the hydrogens of the atom before it.
+const skeletons: List<Text> = ["C_", "C_C_", "C_O_", "O_C_C_", "C_O_C_", "C_(I_)C_", "C_(C_)2C_"]
+
+test "a structure with any numbers of hydrogens is read only if they fill its bonds" {
+  var texts: List<Text> = [""]
+  pieces = each(skeletons).split('_').list()
+  for piece in pieces[..pieces.size - 1] {
+    texts = texts.flat_map(text => ["", "H", "H2", "H3", "H4", "H5"].map(h => "{text}{piece}{h}"))
+  }
+
+  for text in texts { expect_model_agrees(text) }
+}
+
+test "a double bond, a triple bond or a radical isn't filled in with hydrogens" {
+  expect parse_structure(each("CH2CH2", "CHCH", "CH2O", "CH2CHCl", "CCH", "CH3CH2", "CH3C")) fails _
 }
 
 table Token | text: Str {
@@ -109,6 +143,27 @@ table Token | text: Str {
   dash      | "-"
 }
 
-test "any run of tokens is read or refused" (tokens: List<Token>) {
-  _ = standard_text(tokens.map(token => token.text).join(""))
+test "every short run of tokens is read as the model reads it" {
+  var texts: List<Text> = [each(Token.all).text]
+  for _ in 0..4 {
+    texts = texts.flat_map(text => Token.all.map(token => text + token.text))
+    for text in texts { expect_model_agrees(text) }
+  }
+}
+
+test "any run of tokens is read as the model reads it" (tokens: List<Token>) {
+  expect_model_agrees(tokens.map(token => token.text).join(""))
+}
+
+// Random tokens seldom make a structure, so this starts from one.
+test "a structure with a typing slip is read as the model reads it" {
+  text =
+    each("CH3C(CH3)2CH2OH", "CC(C(C)2F)(-C)C", "HOCH(CH2-CH3)2", "C(C(CH3)3)3Br", "IC(H)2C(H)3")
+  slips = Token.all.map(token => Text(token.text)) + ["", "0", "1", "3", "4", "F", "Br", "I"]
+  for at in 0..=text.size {
+    for typed in slips {
+      expect_model_agrees("{text[..at]}{typed}{text[at..]}")
+      if at < text.size { expect_model_agrees("{text[..at]}{typed}{text[at + 1..]}") }
+    }
+  }
 }

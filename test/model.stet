@@ -1,7 +1,7 @@
 // A slow and obvious model of the spec, which shares no logic with the program: a molecule is a
 // list of atoms, each with a list of its neighbors. Hydrogens are left out.
-import ./group { Group }
-import ./molecule { Molecule }
+import /src/group { Group }
+import /src/molecule { Molecule }
 
 pub data Graph { symbols: List<Text> = [], neighbors: List<List<Int>> = [] }
 
@@ -15,6 +15,8 @@ pub fn proper_bonds(symbol: Str) -> Int {
     else => 1
   }
 }
+
+pub fn Graph.atoms(self) -> List<Int> { List.filled_by(@symbols.size, atom => atom) }
 
 pub fn Graph.add_atom(edit self, symbol: Str) -> Int {
   @symbols.push(symbol)
@@ -31,11 +33,14 @@ pub fn Graph.hydrogens(self, atom: Int) -> Int {
   proper_bonds(@symbols[atom]) - @neighbors[atom].size
 }
 
-// Two graphs have the same key just when they're the same molecule.
-pub fn Graph.key(self) -> Text {
-  keys = List.filled_by(@symbols.size, atom => @key_from(atom, none))
-  keys.min() else panic("a molecule has an atom")
+// Whether it has more atoms than a formula may.
+pub fn Graph.is_too_large(self) -> Bool {
+  carbons = @symbols.count(symbol => symbol == "C")
+  carbons > 16 or @symbols.size > carbons + 1
 }
+
+// Two graphs have the same key just when they're the same molecule.
+pub fn Graph.key(self) -> Text { @atoms().map(atom => @key_from(atom, none)).min() else "H2" }
 
 fn Graph.key_from(self, atom: Int, parent: Int?) -> Text {
   branches = @neighbors[atom].filter(next => next != parent).map(next => @key_from(next, atom))
