@@ -6,6 +6,9 @@
   and not left to run out of memory.
 - **Which "bracket notation"?** Taken as a chain of atoms with each branch in round brackets, as in
   SMILES: `CC(C)CO`. The hydrogens may be written too: `CH3CH(CH3)CH2OH`.
+- **May a structure show only some of its hydrogens?** Not once a carbon has one, however it's
+  written. `CH2CH2` and `C(H)2C(H)2` are ethene, and filling them in would pass them off as ethane.
+  So `CC(H)(Cl)C` is refused too, while `CCOH` is read.
 - **What of a formula that needs a ring or a double bond, such as C4H8?** It's refused with the
   reason. It does have isomers, so a count of 0 would mislead.
 - **Is a set with a repeat or a bad line "complete"?** Yes, if every isomer is in it. The verdict

@@ -47,7 +47,8 @@ space begins a note.
 - Write a chain of atoms, starting from any atom. Put each branch in round brackets, after the atom
   that it hangs from: `CC(C)CO`. A halogen in mid-chain is a branch too: `CC(Cl)C`.
 - Leave the hydrogens out, or write them after their atoms to have them checked as well:
-  `CH3CH(CH3)CH2OH`. Once one carbon is followed by its hydrogens, none may be left out.
+  `CH3CH(CH3)CH2OH`. Once a hydrogen is written on any carbon, even as `C(H)` or `HC`, none may be
+  left out.
 - A number after a bracket means that many branches on the same atom: `CH3C(CH3)2CH3`. It never
   lengthens the chain, so write `CH3CH2CH2CH3` and not `CH3(CH2)2CH3`.
 

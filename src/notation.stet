@@ -1,46 +1,36 @@
 // Bracket notation: a chain of atoms, with each branch in brackets after the atom that it hangs
 // from, as in CC(C)CO or CH3CH(CH3)CH2OH.
 import scan
+import ./bonding { Atom, molecule_of }
 import ./element { Element, read_count, read_element }
 import ./formula { max_carbons }
-import ./group { Group, carbon, hydrogen, oxygen }
+import ./group { Group, hydrogen }
 import ./molecule { Molecule }
 
 // The largest formula has this many atoms. A structure with more can't be an isomer, and stopping
 // there keeps a very long line from overflowing the stack.
 const max_atoms = 3 * max_carbons + 3
 
-type Reader { input: scan.Scanner, fills_hydrogens: Bool, atoms_read: Int = 0 }
-
-// An atom, with a group for each of its bonds but the one that led to it.
-type Atom { element: Element, branches: List<Group> }
+type Reader { input: scan.Scanner, atoms_read: Int = 0 }
 
 pub fn parse_structure(text: Str) -> Molecule {
-  // Once a carbon's hydrogens are written, one that's left out is a mistake in the structure.
-  var reader = Reader { input: scan.new(text), fills_hydrogens: not text.contains("CH") }
-  var first = reader.read_chain(bonds_before: 0)
+  var reader = Reader { input: scan.new(text) }
+  first = reader.read_chain()
   if not reader.input.is_at_end() { fail reader.input.error("this bracket was never opened") }
 
-  left = first.branches.pop() else panic("every element makes a bond")
-  Molecule { left, right: first.group() }
+  molecule_of(first) catch atom {
+    found = atom.bonds.with_noun("bond", "bonds")
+    message = "this {atom.element.symbol} has {found}, but must have {atom.element.bonds}"
+    fail reader.input.error_at(atom.offset, message)
+  }
 }
 
 // Reads an atom and all that follows it, up to a closing bracket or the end.
-fn Reader.read_chain(edit self, bonds_before: Int) -> Atom {
-  start = @input.offset()
+fn Reader.read_chain(edit self) -> Atom {
+  offset = @input.offset()
   element = @read_symbol()
   hydrogens = if @input.eat("H") { read_count(edit @input) } else { 0 }
-  branches = @read_branches()
-
-  bonds = bonds_before + hydrogens + branches.size
-  if bonds > element.bonds or (bonds < element.bonds and not @fills_hydrogens) {
-    found = bonds.with_noun("bond", "bonds")
-    fail @input.error_at(start, "this {element.symbol} has {found}, but must have {element.bonds}")
-  }
-
-  var atom = Atom { element, branches }
-  atom.branches.grow_to(element.bonds - bonds_before, hydrogen)
-  atom
+  Atom { offset, element, hydrogens, branches: @read_branches() }
 }
 
 fn Reader.read_symbol(edit self) -> Element {
@@ -55,19 +45,19 @@ fn Reader.read_symbol(edit self) -> Element {
 }
 
 // Reads the branches in brackets, and then the rest of the chain, which is one more branch.
-fn Reader.read_branches(edit self) -> List<Group> {
-  var branches = List<Group>()
+fn Reader.read_branches(edit self) -> List<Atom> {
+  var branches = List<Atom>()
   while @input.peek() is some('(') { branches.append(@read_bracket()) }
-  if @input.peek() is not none | some(')') { branches.push(@read_group()) }
+  if @input.peek() is not none | some(')') { branches.push(@read_branch()) }
   branches
 }
 
 // Reads a branch such as (CH3), or several that are alike, such as (CH3)2.
-fn Reader.read_bracket(edit self) -> List<Group> {
+fn Reader.read_bracket(edit self) -> List<Atom> {
   start = @input.offset()
   atoms_before = @atoms_read
   _ = @input.next()
-  branch = @read_group()
+  branch = @read_branch()
   if not @input.eat(")") { fail @input.error_at(start, "this bracket is never closed") }
 
   copies = read_count(edit @input)
@@ -75,24 +65,15 @@ fn Reader.read_bracket(edit self) -> List<Group> {
   List.filled(copies, branch)
 }
 
-fn Reader.read_group(edit self) -> Group {
+fn Reader.read_branch(edit self) -> Atom {
   _ = @input.eat("-")
-  @read_chain(bonds_before: 1).group()
+  @read_chain()
 }
 
 fn Reader.count_atoms(edit self, count: Int) {
   @atoms_read += count
   if @atoms_read > max_atoms {
     fail @input.error("this is larger than any formula that's allowed")
-  }
-}
-
-fn Atom.group(self) -> Group {
-  match (@element, @branches[..]) {
-    (:carbon, [first, second, third]) => carbon(first, second, third)
-    (:oxygen, [next]) => oxygen(next)
-    (_, []) => :end(@element)
-    else => panic("an atom's bonds are checked as it's read")
   }
 }
 

@@ -132,6 +132,14 @@ test "a double bond, a triple bond or a radical isn't filled in with hydrogens" 
   expect parse_structure(each("CH2CH2", "CHCH", "CH2O", "CH2CHCl", "CCH", "CH3CH2", "CH3C")) fails _
 }
 
+test "hydrogens on a carbon are checked, however they're written" {
+  expect standard_text("C(H)2C(H)2") == "6: this C has 3 bonds, but must have 4"
+  expect standard_text("C(H)(H)C(H)-H") == "8: this C has 3 bonds, but must have 4"
+  expect standard_text("HCC") == "3: this C has 1 bond, but must have 4"
+  expect standard_text(each("HC(H)2C(H)3", "C(H)3C(H)2-H")) == "CC"
+  expect standard_text(each("CCO(H)", "CCO-H", "H-O-CC", "O(CC)H")) == "CCO"
+}
+
 table Token | text: Str {
   carbon    | "C"
   oxygen    | "O"

@@ -7,7 +7,10 @@ const symbols: List<Text> = ["Cl", "Br", "C", "O", "F", "I", "H"]
 // Returns none if the text isn't a structure, or an atom has the wrong number of bonds.
 pub fn read_structure(text: Str) -> Graph? {
   graph = try written_atoms(try without_repeats(text))
-  is_exact = text.contains("CH")
+  is_exact = graph.atoms().any(atom => {
+    graph.symbols[atom] == "C" and graph.neighbors[atom].any(next => graph.symbols[next] == "H")
+  })
+
   for atom in 0..graph.symbols.size {
     free_bonds = graph.hydrogens(atom)
     if free_bonds < 0 or (free_bonds > 0 and is_exact) { return none }
