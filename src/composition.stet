@@ -1,10 +1,32 @@
-// What it means for a molecule to have a formula, and that no way of writing it changes that. Only
-// claims use this.
+// What it means for a molecule to have proper bonds and a formula, and that no way of writing it
+// changes its formula. Only claims use this.
 import ./element { Element }
 import ./formula { Formula }
 import ./group { Group, ranked }
 import ./molecule { Molecule }
 import ./sameness { Route, followed, is_same }
+
+// The proper number of bonds, from chemistry and not from the table of elements.
+pub spec fn valence(element: Element) -> Int {
+  match element {
+    :carbon => 4
+    :oxygen => 2
+    :hydrogen | :fluorine | :chlorine | :bromine | :iodine => 1
+  }
+}
+
+pub spec fn on_other_bonds(group: Group) -> [Group] {
+  match group {
+    :end(_) => []
+    :oxygen(next) => [next.value]
+    :carbon(on) => [on.first, on.second, on.third]
+  }
+}
+
+// Every atom of a molecule begins a group, whose free bond is joined to the rest.
+pub proof fn every_atom_has_its_valence(group: Group) {
+  claim on_other_bonds(group).size + 1 == valence(group.element())
+}
 
 pub spec fn atoms(group: Group, element: Element) -> Int {
   claim result >= 0

@@ -1,6 +1,7 @@
 // A group is an atom with one bond left free, and everything that hangs from its other bonds, such
 // as -H, -OH or -CH2CH3. Each case has a place for exactly the bonds that its element makes, so
 // neither a ring nor an atom with the wrong number of bonds can be built.
+import ./composition { atoms, on_other_bonds }
 import ./element { Element, Univalent }
 
 part proofs/group
@@ -27,6 +28,8 @@ pub fn Group.element(self) -> Element {
 
 // The groups on that atom's other bonds.
 pub fn Group.branches(self) -> List<Group> {
+  claim result == on_other_bonds(self)
+
   match self {
     :end(_) => []
     :oxygen(next) => [next.value]
@@ -35,6 +38,8 @@ pub fn Group.branches(self) -> List<Group> {
 }
 
 pub fn Group.count(self, element: Element) -> Int {
+  claim result == atoms(self, element)
+
   own = if @element() == element { 1 } else { 0 }
   match self {
     :end(_) => own

@@ -1,4 +1,5 @@
 // Molecules, and the standard form that tells whether two of them are the same.
+import ./composition { all_atoms }
 import ./element { Element }
 import ./group {
   Group, branch_order_is_ignored, carbon, compare, oxygen, rank_difference, rank_is_transitive,
@@ -13,6 +14,8 @@ part proofs/molecule
 pub data Molecule { left: Group, right: Group }
 
 pub fn Molecule.count(self, element: Element) -> Int {
+  claim result == all_atoms(self, element)
+
   @left.count(element) + @right.count(element)
 }
 
