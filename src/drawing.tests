@@ -1,65 +1,10 @@
 import ./catalog { Catalog }
 import ./formula { parse_formula }
-import /test/model { Graph, formula_of, graph_of, other_atoms }
+import /test/drawing_model { read_drawing }
+import /test/model { formula_of, graph_of, other_atoms }
 import ./notation { parse_structure }
 
 fn drawing_of(structure: Str) -> Text { draw(parse_structure(structure).standard()) }
-
-// A label in a drawing, such as CH2, which fills the columns from `start` up to `end`.
-data Label { row: Int, start: Int, end: Int, symbol: Text, hydrogens: Int }
-
-const label_characters = ascii_set_where(c => c is 'A'..='Z' | 'a'..='z' | '0'..='9')
-
-fn labels_in(lines: [Str]) -> List<Label> {
-  var labels = List<Label>()
-  for row, line in lines {
-    var start = 0
-    while start < line.size {
-      end = line.skip(start, label_characters)
-      if end > start {
-        text = if line[start..end] == "HO" { "OH" } else { line[start..end] }
-        (symbol, count) = text.cut('H')
-        hydrogens = if count is some(digits) { digits.to_int() else 1 } else { 0 }
-        labels.push(Label { row, start, end, symbol, hydrogens })
-      }
-
-      start = end + 1
-    }
-  }
-
-  labels
-}
-
-// Reads a drawing as a person would, from its characters alone. It expects every stroke to be part
-// of a bond between two atoms, and every atom to have its proper number of bonds.
-fn read_drawing(drawing: Str) -> Graph {
-  lines = drawing.lines()
-  labels = labels_in(lines)
-  var graph = Graph {}, strokes = 0
-  for label in labels { _ = graph.add_atom(label.symbol) }
-
-  for atom, label in labels {
-    column = lines[label.row].skip(label.end, "-")
-    if column > label.end {
-      next = labels.find_where(other => other.row == label.row and other.start == column)
-      graph.add_bond(atom, next else panic("a bond leads nowhere"))
-    }
-
-    var row = label.row + 1
-    while lines.get(row) is some(line) and line.get(label.start) == '|' { row += 1 }
-    if row > label.row + 1 {
-      next = labels.find_where(other => other.row == row and other.start == label.start)
-      graph.add_bond(atom, next else panic("a bond leads nowhere"))
-    }
-
-    strokes += column - label.end + row - label.row - 1
-  }
-
-  expect strokes == drawing.count("-") + drawing.count("|")
-  expect graph.neighbors.sum(list => list.size) == 2 * (labels.size - 1)
-  for atom, label in labels { expect label.hydrogens == graph.hydrogens(atom) }
-  graph
-}
 
 test "every drawing reads back as its molecule" {
   catalog = Catalog(parse_formula(formula_of(each(1..=10), each(other_atoms))))
@@ -88,4 +33,27 @@ test "the longest chain is in one row" {
             CH3
 
     """
+}
+
+test "a bond meets an OH at its O, from every side" {
+  expect drawing_of("CCCO") == "CH3-CH2-CH2-OH\n"
+  expect drawing_of("CC(O)C") == "CH3-CH-CH3\n    |\n    OH\n"
+  expect drawing_of("CC(C)(O)C") == "    OH\n    |\nCH3-C---CH3\n    |\n    CH3\n"
+  expect drawing_of("CCCC(C(C)(C)O)CCC") == """
+    CH3-CH2-CH2----CH--CH2-CH2-CH3
+                   |
+                HO-C---CH3
+                   |
+                   CH3
+
+    """
+}
+
+test "the tests' own reader refuses a misleading drawing" {
+  expect read_drawing(
+    each("OH-CH3", "CH3-HO", "HO\n|\nCH3", "CH3\n|\nHO", "CH3-", "CH4 |")
+  ) fails :stray_bond
+  expect read_drawing(each("CH3CH3", "CH3=CH3", "CH3-H")) fails :unknown_label
+  expect read_drawing(each("CH4 CH4", "CH2-CH2\n|   |\nCH2-CH2")) fails :ring_or_pieces
+  expect read_drawing(each("CH2-CH2", "CH3-O", "CH3-Cl-CH3")) fails :wrong_bonds
 }
