@@ -11,6 +11,7 @@ test "each family is read" {
 
 test "elements may be repeated, and in any order" {
   expect parse_formula("CH3CH2OH").text() == "C2H6O"
+  expect parse_formula("C1H4").text() == "CH4"
   expect parse_formula("BrH3C").text() == "CH3Br"
 }
 

@@ -39,8 +39,28 @@ pub fn Graph.is_too_large(self) -> Bool {
   carbons > 16 or @symbols.size > carbons + 1
 }
 
-// Two graphs have the same key just when they're the same molecule.
-pub fn Graph.key(self) -> Text { @atoms().map(atom => @key_from(atom, none)).min() else "H2" }
+// How many carbons are in the longest chain of carbons.
+pub fn Graph.longest_chain(self) -> Int {
+  @atoms().map(atom => @chain_from(atom, none)).max() else 0
+}
+
+fn Graph.chain_from(self, atom: Int, parent: Int?) -> Int {
+  if @symbols[atom] != "C" { return 0 }
+  var longest = 0
+  for next in @neighbors[atom] {
+    if next != parent { longest = max(longest, @chain_from(next, atom)) }
+  }
+
+  1 + longest
+}
+
+// Two graphs have the same key just when they're the same molecule. If there's an atom besides
+// carbon, it saves time to start only from there.
+pub fn Graph.key(self) -> Text {
+  others = @atoms().filter(atom => @symbols[atom] != "C")
+  starts = if others.is_empty() { @atoms() } else { others }
+  starts.map(atom => @key_from(atom, none)).min() else "H2"
+}
 
 fn Graph.key_from(self, atom: Int, parent: Int?) -> Text {
   branches = @neighbors[atom].filter(next => next != parent).map(next => @key_from(next, atom))
@@ -105,5 +125,6 @@ pub fn symbols_of(carbons: Int, other: Str) -> List<Text> {
 
 // The formula of those atoms.
 pub fn formula_of(carbons: Int, other: Str) -> Text {
-  "C{carbons}H{2 * carbons + if other is "" | "O" { 2 } else { 1 }}{other}"
+  start = if carbons == 1 { Text("C") } else { "C{carbons}" }
+  "{start}H{2 * carbons + if other is "" | "O" { 2 } else { 1 }}{other}"
 }

@@ -17,6 +17,10 @@ sed -n 's/^Isomer [0-9]*: //p' drawn > set
 expect_equal "$(tail -n 1 checked)" \
   'Complete: 251,275 of 251,275 isomers of C16H34O, with 0 repeats and 0 mistakes.'
 
+# Each of them gets the number that it was drawn under.
+sed -n 's/^Isomer \([0-9]*\): \(.*\)/Line \1: \2 is isomer \1./p' drawn > numbered
+grep '^Line' checked | cmp - numbered
+
 # It's incomplete once one of them is swapped for the first, written from its other end.
 code=0
 sed '200000s/.*/OCCCCCCCCCCCCCCCC/' set | "$PROGRAM" check C16H34O > checked || code=$?
