@@ -1,5 +1,8 @@
 // These tests run the real main on a simulated machine.
 import server/scenarios { CommandResult, run_command }
+import /test/drawing_model { read_drawing }
+import /test/model { formula_of, other_atoms }
+import /test/structure_model { read_structure }
 
 fn with_tool(scene: fn()) {
   scenarios.run(main, autostart: false, files: [("butanes", "CC(C)C\nCCCC\n")], scene)
@@ -68,6 +71,110 @@ test "check names repeats and mistakes, and draws what's missing" with scenarios
   with_tool(() => {
     expect run_command("check C3H8O", input: input)
       == CommandResult { exit_code: 1, stdout: expected }
+  })
+}
+
+test "check draws every isomer that's missing" with scenarios {
+  expected = """
+    Line 1: CCCCC is isomer 1.
+
+    Missing isomer 2: CCC(C)C
+
+        CH3-CH2-CH--CH3
+                |
+                CH3
+
+    Missing isomer 3: CC(C)(C)C
+
+            CH3
+            |
+        CH3-C---CH3
+            |
+            CH3
+
+    Incomplete: 1 of 3 isomers of C5H12, with 0 repeats and 0 mistakes.
+
+    """
+  with_tool(() => {
+    expect run_command("check C5H12", input: "CCCCC")
+      == CommandResult { exit_code: 1, stdout: expected }
+  })
+}
+
+fn counted(count: Int, noun: Str) -> Text { "{count} {noun}{if count == 1 { "" } else { "s" }}" }
+
+// What check has to print, given what draw prints. The models say which isomer each line is.
+fn expected_check(formula: Str, listing: Str, lines: [Line]) -> CommandResult {
+  isomers = listing.split_text("\nIsomer ").list()[1..]
+  keys = isomers.map(isomer => read_drawing(isomer.cut('\n').1 else "").key())
+  var report = "", first_lines = Map<Int, Int>(), repeats = 0, mistakes = 0
+  for i, line in lines {
+    if line.text.is_empty() or line.text.starts_with("#") { continue }
+    report.add("Line {i + 1}: {line.text} is ")
+    key = read_structure(line.text)?.key() else ""
+    at = keys.find(key) else {
+      problem = if line.formula.is_empty() {
+        line.problem
+      } else {
+        "it's {line.formula}, not {formula}"
+      }
+
+      report.add("a mistake: {problem}.\n")
+      mistakes += 1
+      continue
+    }
+
+    if first_lines.get(at) is some(first_line) {
+      report.add("a repeat of isomer {at + 1}, from line {first_line}.\n")
+      repeats += 1
+    } else {
+      report.add("isomer {at + 1}.\n")
+      first_lines[at] = i + 1
+    }
+  }
+
+  if report.is_empty() { report.add("The set has no structures.\n") }
+  for at, isomer in isomers {
+    if not first_lines.has(at) { report.add("\nMissing isomer {isomer}") }
+  }
+
+  is_complete = first_lines.size == isomers.size
+  report.add(if is_complete { "\nComplete: " } else { "\nIncomplete: " })
+  report.add("{first_lines.size} of {counted(isomers.size, "isomer")} of {formula}, ")
+  report.add("with {counted(repeats, "repeat")} and {counted(mistakes, "mistake")}.\n")
+  CommandResult {
+    exit_code: if is_complete and repeats + mistakes == 0 { 0 } else { 1 },
+    stdout: report,
+  }
+}
+
+table Line        | text: Str      | formula: Str | problem: Str {
+  propanol        | "CCCO"         | "C3H8O"      | ""
+  turned_propanol | "HOCH2CH2CH3"  | "C3H8O"      | ""
+  isopropanol     | "OC(C)2"       | "C3H8O"      | ""
+  ether           | "CH3-O-CH2CH3" | "C3H8O"      | ""
+  butanol         | "CC(O)CC"      | "C4H10O"     | ""
+  diethyl_ether   | "O(CC)2"       | "C4H10O"     | ""
+  iodoethane      | "ICC"          | "C2H5I"      | ""
+  ethene          | "CH2CH2"       | ""           | "at character 4, this C has 3 bonds, but must have 4"
+  blank           | ""             | ""           | ""
+  note            | "# CCCO"       | ""           | ""
+}
+
+test "check prints just what the models expect" (lines: List<Line>) with scenarios {
+  with_tool(() => {
+    for formula in ["C2H5I", "C3H8O", "C4H10O"] {
+      expect run_command("check {formula}", input: lines.map(line => line.text).join("\n"))
+        == expected_check(formula, run_command("draw {formula}").stdout, lines)
+    }
+  })
+}
+
+test "an empty set is missing all that draw prints" with scenarios {
+  formula = formula_of(7, each(other_atoms))
+  with_tool(() => {
+    expect run_command("check {formula}", input: "")
+      == expected_check(formula, run_command("draw {formula}").stdout, [])
   })
 }
 

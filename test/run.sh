@@ -18,7 +18,7 @@ expect_equal "$(tail -n 1 checked)" \
   'Complete: 251,275 of 251,275 isomers of C16H34O, with 0 repeats and 0 mistakes.'
 
 # Each of them gets the number that it was drawn under.
-sed -n 's/^Isomer \([0-9]*\): \(.*\)/Line \1: \2 is isomer \1./p' drawn > numbered
+awk -F '[ :]+' '/^Isomer/ { print "Line " $2 ": " $3 " is isomer " $2 "." }' drawn > numbered
 grep '^Line' checked | cmp - numbered
 
 # It's incomplete once one of them is swapped for the first, written from its other end.
@@ -28,3 +28,12 @@ expect_equal "$code" 1
 expect_equal "$(grep '^Missing' checked)" "Missing isomer 200000: $(sed -n 200000p set)"
 expect_equal "$(tail -n 1 checked)" \
   'Incomplete: 251,274 of 251,275 isomers of C16H34O, with 1 repeat and 0 mistakes.'
+
+# An empty set is missing every isomer, however many there are.
+"$PROGRAM" draw C16H34 | sed '1d; s/^Isomer/Missing isomer/' > wanted
+code=0
+"$PROGRAM" check C16H34 < /dev/null > checked || code=$?
+expect_equal "$code" 1
+sed '1d; $d' checked | sed '$d' | cmp - wanted
+expect_equal "$(tail -n 1 checked)" \
+  'Incomplete: 0 of 10,359 isomers of C16H34, with 0 repeats and 0 mistakes.'
