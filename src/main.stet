@@ -19,15 +19,12 @@ Command is cli.Cli
 fn run(command: Command) -> u8 {
   match command {
     :count(formula) => Console.print("{Catalog(parse_formula(formula)).count()}")
-    :draw(formula) => {
-      catalog = Catalog(parse_formula(formula))
-      io.with_stdout(add => report.write_isomers(catalog, add))
-    }
+    :draw(formula) => report.print_isomers(Catalog(parse_formula(formula)))
     :check(formula, file) => {
       catalog = Catalog(parse_formula(formula))
       entries = read_entries(io.reader_or_stdin(file?.path()))
       audit = Audit(catalog, entries)
-      io.with_stdout(add => report.write_audit(catalog, entries, audit, add))
+      report.print_audit(catalog, entries, audit)
       if not audit.is_perfect() { return 1 }
     }
   }

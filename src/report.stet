@@ -1,4 +1,5 @@
 // The text that the commands print.
+import io
 import printf
 import ./audit { Audit, Finding }
 import ./catalog { Catalog }
@@ -7,23 +8,74 @@ import ./entries { Entry }
 import ./formula { Formula, formula_text }
 import ./notation { structure_text }
 
-// Passes `add` a heading and then each isomer. A long listing is never held in memory.
-pub fn write_isomers<E>(catalog: Catalog, add: fn([u8]) fails E) {
-  add("{catalog.formula.text()} has {catalog.count().with_noun("isomer", "isomers")}.\n")
-  for number in 1..=catalog.count() { add(isomer_text("Isomer", catalog, number)) }
-}
-
-// Passes `add` a line for each entry, a drawing of each missing isomer, and last the verdict.
-pub fn write_audit<E>(catalog: Catalog, entries: [Entry], audit: Audit, add: fn([u8]) fails E) {
-  if entries.is_empty() { add("The set has no structures.\n") }
-  for i, entry in entries {
-    structure = printf.replace_control_chars(entry.text)
-    finding = finding_text(audit.findings[i], catalog.formula)
-    add("Line {entry.line_number}: {structure} is {finding}.\n")
+// Prints a heading and then each isomer. A long listing is never held in memory.
+pub fn print_isomers(catalog: Catalog) fails io.Error {
+  claim if succeeds {
+    io.printed()
+      == heading(catalog).bytes + drawings("Isomer", catalog, range_list(1, catalog.count() + 1))
   }
 
-  for number in audit.missing { add(isomer_text("Missing isomer", catalog, number)) }
-  add("\n{verdict(catalog, audit)}\n")
+  io.with_stdout(add => {
+    add(heading(catalog))
+    for number in 1..catalog.count() + 1 { add(isomer_text("Isomer", catalog, number)) }
+  })
+}
+
+// Prints a line for each entry, a drawing of each missing isomer, and last the verdict.
+pub fn print_audit(catalog: Catalog, entries: [Entry], audit: Audit) fails io.Error {
+  proved require audit.findings.size == entries.size
+  claim if succeeds {
+    io.printed()
+      == entry_lines(entries, audit.findings, catalog.formula)
+        + drawings("Missing isomer", catalog, audit.missing)
+        + "\n{verdict(catalog, audit)}\n".bytes
+  }
+
+  print_findings(entries, audit.findings, catalog.formula)
+  print_missing(catalog, audit.missing)
+  io.with_stdout(add => add("\n{verdict(catalog, audit)}\n"))
+}
+
+fn print_findings(entries: [Entry], findings: [Finding], wanted: Formula) fails io.Error {
+  proved require findings.size == entries.size
+  claim if succeeds { io.printed() == entry_lines(entries, findings, wanted) }
+
+  if entries.is_empty() {
+    io.with_stdout(add => add("The set has no structures.\n"))
+    return
+  }
+
+  io.with_stdout(
+    add => for i in 0..entries.size { add(entry_text(entries[i], findings[i], wanted)) }
+  )
+}
+
+fn print_missing(catalog: Catalog, numbers: [Int]) fails io.Error {
+  claim if succeeds { io.printed() == drawings("Missing isomer", catalog, numbers) }
+
+  io.with_stdout(
+    add => for number in numbers { add(isomer_text("Missing isomer", catalog, number)) }
+  )
+}
+
+spec fn drawings(title: Str, catalog: Catalog, numbers: [Int]) -> [u8] {
+  numbers.flat_map(number => isomer_text(title, catalog, number).bytes)
+}
+
+spec fn entry_lines(entries: [Entry], findings: [Finding], wanted: Formula) -> [u8] {
+  require findings.size == entries.size
+
+  if entries.is_empty() { return "The set has no structures.\n".bytes }
+  range_list(0, entries.size).flat_map(i => entry_text(entries[i], findings[i], wanted).bytes)
+}
+
+fn heading(catalog: Catalog) -> Text {
+  "{catalog.formula.text()} has {catalog.count().with_noun("isomer", "isomers")}.\n"
+}
+
+fn entry_text(entry: Entry, finding: Finding, wanted: Formula) -> Text {
+  structure = printf.replace_control_chars(entry.text)
+  "Line {entry.line_number}: {structure} is {finding_text(finding, wanted)}.\n"
 }
 
 fn finding_text(finding: Finding, wanted: Formula) -> Text {
