@@ -1,6 +1,8 @@
 // Compares a set of structures with the catalog.
 import scan
-import ./catalog { Catalog, every_number_has_an_isomer, one_number_for_each_molecule }
+import ./catalog {
+  Catalog, every_number_has_an_isomer, one_number_for_each_molecule, only_isomers_have_numbers,
+}
 import ./composition { has_formula }
 import ./entries { Entry }
 import ./formula { Formula }
@@ -22,6 +24,12 @@ pub fn Audit.new(catalog: Catalog, entries: [Entry]) -> Audit {
   // The set is complete just when every molecule of the formula is in it, written in some way.
   claim result.is_complete() == has_every_isomer(catalog.formula, entries) by {
     numbers_stand_for_molecules(catalog, entries)
+  }
+
+  // It's perfect just when it also has nothing else, and no molecule twice.
+  claim result.is_perfect() == has_each_isomer_once(catalog.formula, entries) by {
+    numbers_stand_for_molecules(catalog, entries)
+    findings_show_extras(catalog, entries, result.findings)
   }
 
   claim every number: Int {
@@ -80,10 +88,24 @@ pub fn Audit.mistakes(self) -> Int {
 // Whether the set has every isomer once, and nothing else.
 pub fn Audit.is_perfect(self) -> Bool { @is_complete() and @repeats() == 0 and @mistakes() == 0 }
 
-spec fn has_every_isomer(formula: Formula, entries: [Entry]) -> Bool {
+pub spec fn has_every_isomer(formula: Formula, entries: [Entry]) -> Bool {
   every molecule: Molecule {
     if has_formula(molecule, formula) { has_molecule(entries, molecule) }
   }
+}
+
+pub spec fn has_each_isomer_once(formula: Formula, entries: [Entry]) -> Bool {
+  has_every_isomer(formula, entries) and has_nothing_extra(formula, entries)
+}
+
+spec fn has_nothing_extra(formula: Formula, entries: [Entry]) -> Bool {
+  every i, entry in entries { is_new_isomer(formula, entry, entries[..i]) }
+}
+
+spec fn is_new_isomer(formula: Formula, entry: Entry, earlier: [Entry]) -> Bool {
+  entry.structure is :molecule(written)
+    and has_formula(written, formula)
+    and not has_molecule(earlier, written)
 }
 
 spec fn has_molecule(entries: [Entry], molecule: Molecule) -> Bool {

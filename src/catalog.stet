@@ -72,6 +72,13 @@ pub proof fn one_number_for_each_molecule(catalog: Catalog, a: Molecule, b: Mole
   form_decides_sameness(a, b)
 }
 
+pub proof fn only_isomers_have_numbers(catalog: Catalog, molecule: Molecule) {
+  claim if catalog.number_for(molecule) is not none { has_formula(molecule, catalog.formula) }
+
+  standard_form_is_same(molecule)
+  same_molecules_share_a_formula(molecule, standard_form(molecule), catalog.formula)
+}
+
 pub proof fn every_number_has_an_isomer(catalog: Catalog, number: Int) {
   require 1 <= number <= catalog.count()
   claim has_formula(catalog.isomer_for(number), catalog.formula)

@@ -1,10 +1,10 @@
 import cli
 import io
 import system
-import ./audit { Audit }
+import ./audit { Audit, has_each_isomer_once }
 import ./catalog { Catalog }
 import ./entries { Entry, read_entry }
-import ./formula { BadFormula, parse_formula }
+import ./formula { BadFormula, Formula, parse_formula }
 import ./report
 
 // Counts and draws the ring-free isomers of a formula such as C6H14, C4H10O or C5H11Cl, and checks
@@ -20,16 +20,34 @@ fn run(command: Command) -> u8 {
   match command {
     :count(formula) => Console.print("{Catalog(parse_formula(formula)).count()}")
     :draw(formula) => report.print_isomers(Catalog(parse_formula(formula)))
-    :check(formula, file) => {
-      catalog = Catalog(parse_formula(formula))
-      entries = read_entries(io.reader_or_stdin(file?.path()))
-      audit = Audit(catalog, entries)
-      report.print_audit(catalog, entries, audit)
-      if not audit.is_perfect() { return 1 }
-    }
+    :check(formula, file) => return check(parse_formula(formula), file)
   }
 
   0
+}
+
+fn check(formula: Formula, file: cli.File?) -> u8 {
+  // It passes a set just when that has every isomer once, and nothing else.
+  claim read_entries.calls.size <= 1
+  claim if succeeds {
+    any read_entries(_) returned entries {
+      result == if has_each_isomer_once(formula, entries) { 0 } else { 1 }
+    }
+  }
+
+  // It prints one report, which is about that formula and that set.
+  claim if succeeds { report.print_audit.calls.size == 1 }
+  claim before report.print_audit(catalog, entries, audit) {
+    catalog.formula == formula
+      and last read_entries(_) returned entries
+      and last Audit.new(catalog, entries) returned audit
+  }
+
+  catalog = Catalog(formula)
+  entries = read_entries(io.reader_or_stdin(file?.path()))
+  audit = Audit(catalog, entries)
+  report.print_audit(catalog, entries, audit)
+  if audit.is_perfect() { 0 } else { 1 }
 }
 
 fn read_entries(take input: io.Reader) -> List<Entry> {

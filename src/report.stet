@@ -1,7 +1,7 @@
 // The text that the commands print.
 import io
 import printf
-import ./audit { Audit, Finding }
+import ./audit { Audit, Finding, has_every_isomer }
 import ./catalog { Catalog }
 import ./drawing { draw }
 import ./entries { Entry }
@@ -24,6 +24,10 @@ pub fn print_isomers(catalog: Catalog) fails io.Error {
 // Prints a line for each entry, a drawing of each missing isomer, and last the verdict.
 pub fn print_audit(catalog: Catalog, entries: [Entry], audit: Audit) fails io.Error {
   proved require audit.findings.size == entries.size
+
+  // No caller can print a verdict that's untrue of these entries.
+  proved require audit.is_complete() == has_every_isomer(catalog.formula, entries)
+
   claim if succeeds {
     io.printed()
       == entry_lines(entries, audit.findings, catalog.formula)

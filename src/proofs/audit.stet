@@ -31,3 +31,26 @@ proof fn number_stands_for(catalog: Catalog, entries: [Entry], molecule: Molecul
 
   one_number_for_each_molecule(catalog, molecule, molecule)
 }
+
+proof fn findings_show_extras(catalog: Catalog, entries: [Entry], findings: [Finding]) {
+  require findings.size == entries.size
+  require every i, finding in findings { is_right(finding, catalog, entries[i], entries[..i]) }
+  claim has_nothing_extra(catalog.formula, entries)
+    == every finding in findings { finding is :first(_) }
+
+  prove every i, finding in findings {
+    (finding is :first(_)) == is_new_isomer(catalog.formula, entries[i], entries[..i])
+  } by {
+    first_means_new(catalog, finding, entries[i], entries[..i])
+  }
+}
+
+proof fn first_means_new(catalog: Catalog, finding: Finding, entry: Entry, earlier: [Entry]) {
+  require is_right(finding, catalog, entry, earlier)
+  claim (finding is :first(_)) == is_new_isomer(catalog.formula, entry, earlier)
+
+  if entry.structure is :molecule(written) {
+    only_isomers_have_numbers(catalog, written)
+    if has_formula(written, catalog.formula) { number_stands_for(catalog, earlier, written) }
+  }
+}
