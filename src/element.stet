@@ -38,12 +38,22 @@ pub fn read_element(edit input: scan.Scanner) -> Element {
 
 // Reads the number after a symbol or a bracket, which is 1 if there's none.
 pub fn read_count(edit input: scan.Scanner) -> u32 {
+  claim if succeeds { result >= 1 }
+
   start = input.offset()
   written = input.eat_while(digits)
   if written.is_empty() { return 1 }
   if written.starts_with("0") { fail input.error_at(start, "a count can't begin with zero") }
   count = written.to_int() else fail input.error_at(start, "that count is far too large")
+  proof count_is_positive(written)
   u32.of(count) else fail input.error_at(start, "that count is far too large")
+}
+
+proof fn count_is_positive(written: [u8]) {
+  require written.size > 0 and written[0] != '0' and every digit in written { '0' <= digit <= '9' }
+  claim value_of_digits(written, 10) >= 1
+
+  if written.size > 1 { count_is_positive(written[..written.size - 1]) }
 }
 
 // A symbol with its count, such as H3. It's empty for a count of zero.

@@ -43,6 +43,12 @@ pub fn formula_text(count: fn(Element) -> Int) -> Text {
 
 // The elements may be in any order and may be repeated, so C2H5OH is C2H6O.
 pub fn parse_formula(text: Str) -> Formula {
+  // The formula has just the atoms that were counted in the text.
+  claim if succeeds {
+    count_atoms(text) returns counted
+      and every element: Element { result.count(element) == (counted.get(element) else 0) }
+  }
+
   counts = count_atoms(text) catch e { fail BadFormula { reason: e.message } }
   carbon_count = counts.get(:carbon) else fail BadFormula { reason: "it has no carbon" }
   carbons = Carbons.of(carbon_count)
@@ -55,6 +61,10 @@ pub fn parse_formula(text: Str) -> Formula {
 }
 
 fn count_atoms(text: Str) -> Map<Element, Int> {
+  claim if succeeds {
+    every _, count in result { count >= 1 }
+  }
+
   var input = scan.new(text), counts = Map<Element, Int>()
   while not input.is_at_end() {
     element = read_element(edit input)

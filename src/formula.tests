@@ -1,3 +1,5 @@
+import /test/model { formula_of, other_atoms }
+
 fn refusal(text: Str) -> Text {
   formula = parse_formula(text) catch e { return e.reason }
   "accepted as {formula.text()}"
@@ -32,6 +34,23 @@ test "a formula outside the spec is refused" {
   expect refusal(each("C2H6O2", "CH2Cl2", "CH2BrI", "C2H5OCl"))
     == "it has more than one atom of oxygen or a halogen"
   expect refusal("CH5N") == "N isn't one of C, H, O, F, Cl, Br and I"
+}
+
+test "of all the counts of atoms, just those of a saturated formula are read" {
+  first = each(other_atoms)
+  second = each(other_atoms + ["O2", "Cl2"])
+  other = first + second
+  for carbons in 1..=17 {
+    for hydrogens in 1..=37 {
+      is_allowed = carbons <= 16
+        and other_atoms.has(other)
+        and hydrogens == 2 * carbons + if other is "" | "O" { 2 } else { 1 }
+      for text in ["C{carbons}H{hydrogens}{other}", "{first}H{hydrogens}C{carbons}{second}"] {
+        read: Text? = parse_formula(text).text() catch _ { none }
+        expect read == if is_allowed { formula_of(carbons, other) } else { none }
+      }
+    }
+  }
 }
 
 test "a mistyped formula is refused" {
