@@ -132,8 +132,6 @@ fn next_alkyls(by_size: [List<Group>]) -> List<Group> {
 
   var groups = List<Group>()
   for first in 0..by_size.size {
-    invariant lists_up_to(groups, by_size.size, first, 0)
-
     for second in 0..by_size.size - first {
       invariant every group in groups { is_alkyl(group, by_size.size) }
       invariant lists_up_to(groups, by_size.size, first, second)
