@@ -64,6 +64,13 @@ pub fn Audit.new(catalog: Catalog, entries: [Entry]) -> Audit {
     if not first_lines.has(number) { missing.push(number) }
   }
 
+  // This names a number that the set lacks, which makes the proof quicker and steadier.
+  prove if missing.size > 0 {
+    missing.has(missing[0])
+      and 1 <= missing[0] <= catalog.count()
+      and not has_number(catalog, entries, missing[0])
+  }
+
   Audit { findings, missing }
 }
 
