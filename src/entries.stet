@@ -22,5 +22,5 @@ fn without_note(line: Str) -> Str {
 }
 
 expect read_entry(1, each("", " \t", "# butanes", "  # CCCC")) is none
-expect read_entry(1, each("CCO", " CCO\t", "CCO # figure #2"))?.text == "CCO"
+expect read_entry(1, each("CCO", " CCO\t", "CCO # figure #2", "CCO\t# figure 3"))?.text == "CCO"
 expect read_entry(1, "CC#C")?.structure is some(:unreadable(_))

@@ -128,6 +128,13 @@ test "a structure with any numbers of hydrogens is read only if they fill its bo
   for text in texts { expect_model_agrees(text) }
 }
 
+test "a bracket that's repeated any number of times is read only if there are bonds for it" {
+  before = each("C", "CC", "CH", "CH2", "O", "CO", "Br")
+  branch = each("C", "CH3", "H")
+  after = each("", "C")
+  for count in 0..=12 { expect_model_agrees("{before}({branch}){count}{after}") }
+}
+
 test "a double bond, a triple bond or a radical isn't filled in with hydrogens" {
   expect parse_structure(each("CH2CH2", "CHCH", "CH2O", "CH2CHCl", "CCH", "CH3CH2", "CH3C")) fails _
 }
