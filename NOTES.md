@@ -21,6 +21,8 @@
 4. Every isomer of my formula is counted once, and nothing else is.
 5. My set is declared complete only when it contains every counted structure.
 6. A drawing shows the very molecule that its number stands for.
+7. Every isomer that my set lacks is named and drawn.
+8. A structure is read with the atoms that I wrote. Only hydrogens are ever filled in.
 
 ## Other rules that a user would notice
 - An isomer's number depends only on the formula, and never on the set. Alcohols come before

@@ -53,25 +53,49 @@ space begins a note.
   lengthens the chain, so write `CH3CH2CH2CH3` and not `CH3(CH2)2CH3`.
 
 ## What's proved, and what's tested
-Every atom has its proper number of bonds, because the type that holds a molecule can't express
-anything else. These are proved, for every formula and molecule that the program can hold:
+### Proved
+These hold for every formula and molecule that the program can hold, in runs that don't crash.
 
-- Two molecules of the formula get the same number if, and only if, one is the other seen from a
-  different end or with its branches in another order. src/sameness.stet defines that.
-- Every molecule of the formula has a number from 1 to the count, every such number belongs to one,
-  and a molecule of another formula has none.
-- The verdict says "Complete" if, and only if, every isomer is among the structures that were read.
-  The isomers found missing are just those that aren't, and a structure is found to be a repeat just
-  when an earlier one has its number.
+- **Bonds.** Every atom of a molecule has its proper number of bonds, because the type that holds a
+  molecule can't express anything else. Once a line has been read into atoms and branches, it's
+  refused just when an atom has too many bonds, or has too few and some carbon shows a hydrogen.
+  Otherwise the molecule has those atoms, joined as they were written. Only hydrogens are ever
+  added, and none if a carbon shows one.
+- **Numbers.** Two molecules of the formula get the same number if, and only if, one is the other
+  seen from a different end or with its branches in another order. src/sameness.stet defines that.
+- **The count.** Every molecule of the formula has a number from 1 to the count, every such number
+  belongs to one, and a molecule of another formula has none.
+- **The verdict.** It says "Complete" if, and only if, every isomer is among the structures that
+  were read. The isomers found missing are just those that aren't, and a structure is found to be a
+  repeat just when an earlier one has its number. When `check` gives a verdict, it exits with 0 just
+  when those structures are every isomer once and nothing else.
+- **Nothing is left out of a report.** Unless output fails, `draw` prints one entry for each number,
+  in order. `check` prints a line for each structure that it read, an entry for each missing isomer,
+  and then the verdict. What's in each of those lines and entries is only tested.
+- **Symbols and formulas.** Looking up a symbol gives the element that has that symbol, and a
+  formula that's accepted has just the atoms that were counted in its text. The table of symbols,
+  the counting, and building a line's atoms from its symbols are only tested.
 
-Reading formulas and structures, printing and drawing the results, and the commands that join these
-parts are only tested. With chlorine or bromine standing for the halogens:
+### Only tested
+The tests compare the program with the models in test/, which share none of its logic.
 
-- Every molecule of up to 6 carbons is written from every atom, with its branches in every order,
-  and has to get the number that an independent model gives it.
-- An atom that's written with the wrong number of bonds is refused.
-- Every drawing of up to 10 carbons is read back from its characters, and has to show its molecule
-  with every atom's proper bonds.
+- **Drawings.** Every drawing that `draw` can print, for all 96 formulas, is read back from its
+  characters. It has to show the structure in its heading, with the right formula and every atom's
+  proper bonds, and with any bond to an OH meeting the O. No two may be the same molecule, and there
+  have to be as many as the published counts give.
+- **The order.** In each of those listings, alcohols have to come before ethers, and longer chains
+  first.
+- **Reading a line into atoms and branches.** The program and a model have to agree on every run of
+  up to five of `C O Cl H 2 ( ) -`, on longer generated runs, on structures with a typing slip, and
+  on small ones with 0 to 5 hydrogens on each atom. Every molecule of up to 6 carbons, with oxygen,
+  any halogen or neither, is written from every atom with its branches in every order, and has to
+  get the model's number.
+- **Formulas.** Of those with up to 17 carbons, 37 hydrogens and two other elements, just the
+  allowed ones have to be accepted.
+- **The commands.** Splitting a set into lines and notes, passing values from one part to the next,
+  and the number that `count` prints are tested by running the commands. All that `check` prints is
+  compared with a model on generated sets, and test/run.sh runs the largest formulas.
 
-The counts are also compared with published ones, and test/run.sh runs the largest formulas. That a
-command ends without a crash is tested and not proved.
+### Checked at run time
+That a command ends without a crash is tested and not proved. Sums and indexes that the compiler
+couldn't prove safe are checked as the program runs, and stop it if they fail.
