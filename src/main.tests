@@ -50,6 +50,21 @@ test "check passes a set with every isomer once" with scenarios {
   })
 }
 
+test "a note ends at a carriage return, and hides nothing after it" with scenarios {
+  expected = """
+    Line 1: CCC is isomer 1.
+    Line 2: C(C)C is a repeat of isomer 1, from line 1.
+    Line 3: CCO is a mistake: it's C2H6O, not C3H8.
+
+    Complete: 1 of 1 isomer of C3H8, with 1 repeat and 1 mistake.
+
+    """
+  with_tool(() => {
+    expect run_command("check C3H8", input: "CCC # figure 1\rC(C)C # figure 2\nCCO\r")
+      == CommandResult { exit_code: 1, stdout: expected }
+  })
+}
+
 test "check names repeats and mistakes, and draws what's missing" with scenarios {
   input = "# Propanols\nCCCO\n\nHOCH2CH2CH3  # figure 2\nCCO\nCC(=O)C\nCOCC\n"
   expected = """
