@@ -185,6 +185,20 @@ test "check prints just what the models expect" (lines: List<Line>) with scenari
   })
 }
 
+const line_endings: List<Text> = ["\n", "\r\n", "\r", "\u{b}", "\u{85}", "\u{2028}", "\u{2029}"]
+
+test "every line is checked, however the lines end" (lines: List<Line>) with scenarios {
+  with_tool(() => {
+    expected = expected_check("C3H8O", run_command("draw C3H8O").stdout, lines)
+    for ending in line_endings {
+      for note in ["", " # figure"] {
+        input = lines.map(line => "{line.text}{note}{ending}").join("")
+        expect run_command("check C3H8O", input: input) == expected
+      }
+    }
+  })
+}
+
 test "an empty set is missing all that draw prints" with scenarios {
   formula = formula_of(7, each(other_atoms))
   with_tool(() => {
