@@ -30,6 +30,8 @@
 - A formula with oxygen covers both alcohols and ethers, even if it's written as C4H9OH.
 - A formula's elements may be in any order and may be repeated. Symbols are case-sensitive.
 - A formula needs a carbon, so H2O and HCl are refused.
+- A line of a set ends at LF, CR LF, CR, a vertical tab, U+0085, U+2028 or U+2029, and so does its
+  note.
 - A line that can't be read, or has another formula, is a mistake. It stands for no isomer, and the
   rest of the set is still checked.
 - A bond may be written as a dash, as in `CH3-CH2-OH`. A structure begins with an atom, so

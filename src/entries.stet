@@ -1,10 +1,17 @@
 // The illustrator's set: one structure on each line, with blank lines and notes between them.
 import scan
+import unicode
 import ./molecule { Molecule }
 import ./notation { parse_structure }
 
 pub type Structure = molecule(Molecule) | unreadable(scan.ParseError)
 pub data Entry { line_number: Int, text: Text, structure: Structure }
+
+// `each_line` only knows LF and CR LF. Text from a drawing program or a word processor may also end
+// a line with CR alone, a vertical tab or one of Unicode's own line breaks.
+pub fn split_at_line_breaks(text: Str) -> List<Str> {
+  unicode.split_where(text, c => c is '\r' | '\u{b}' | '\u{85}' | '\u{2028}' | '\u{2029}')
+}
 
 // Returns none if the line is blank or only a note.
 pub fn read_entry(line_number: Int, line: Str) -> Entry? {

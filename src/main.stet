@@ -3,7 +3,7 @@ import io
 import system
 import ./audit { Audit, has_each_isomer_once }
 import ./catalog { Catalog }
-import ./entries { Entry, read_entry }
+import ./entries { Entry, read_entry, split_at_line_breaks }
 import ./formula { BadFormula, Formula, parse_formula }
 import ./report
 
@@ -52,9 +52,11 @@ fn check(formula: Formula, file: cli.File?) -> u8 {
 
 fn read_entries(take input: io.Reader) -> List<Entry> {
   var entries = List<Entry>(), line_number = 0
-  input.each_line(line => {
-    line_number += 1
-    if read_entry(line_number, line.utf8_lossy()) is some(entry) { entries.push(entry) }
+  input.each_line(bytes => {
+    for line in split_at_line_breaks(bytes.utf8_lossy()) {
+      line_number += 1
+      if read_entry(line_number, line) is some(entry) { entries.push(entry) }
+    }
   })
 
   entries
