@@ -47,6 +47,11 @@ test "check passes a set with every isomer once" with scenarios {
     expect run_command("check C4H10 butanes") == CommandResult { stdout: expected }
     expect run_command("check C4H10", input: "\u{feff}CC(C)C\r\nCCCC")
       == CommandResult { stdout: expected }
+
+    // These were pasted from a web page, and joined from two files with byte-order marks.
+    for input in ["CC(C)C\u{a0}\nCCCC\u{a0}# n\n\u{a0}", "\u{feff}CC(C)C\r\n\u{feff}CCCC\r\n"] {
+      expect run_command("check C4H10", input: input) == CommandResult { stdout: expected }
+    }
   })
 }
 
