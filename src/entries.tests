@@ -1,0 +1,51 @@
+table Space   | text: Str {
+  plain       | " "
+  tab         | "\t"
+  page_break  | "\u{c}"
+  no_break    | "\u{a0}"
+  thin        | "\u{2009}"
+  narrow      | "\u{202f}"
+  ideographic | "\u{3000}"
+}
+
+table Mark         | text: Str {
+  soft_hyphen      | "\u{ad}"
+  zero_width_space | "\u{200b}"
+  left_to_right    | "\u{200e}"
+  word_joiner      | "\u{2060}"
+  byte_order       | "\u{feff}"
+}
+
+type Invisible = space(Space) | mark(Mark)
+
+fn text_of(run: [Invisible]) -> Text {
+  run
+    .map(invisible => match invisible {
+      :space(space) => space.text
+      :mark(mark) => mark.text
+    })
+    .join("")
+}
+
+test "a line is read as it looks" (before: List<Invisible>, after: List<Invisible>, space: Space) {
+  for text in ["", "CC(O)C", "CH2CH2", "# butanes"] {
+    line = "{text_of(before)}{text}{text_of(after)}"
+    expect read_entry(1, line) == read_entry(1, text)
+    expect read_entry(1, "{line}{space.text}{text_of(before)}# figure") == read_entry(1, text)
+  }
+}
+
+test "a space in a structure is named as the mistake" {
+  expect read_entry(1, "CC{each(Space.all).text}ethane")?.structure is some(:unreadable(error))
+    and error.message.starts_with("a structure has no spaces")
+}
+
+test "nothing that can be seen is dropped from a structure" {
+  for code in u32(0x21)..0x250 {
+    c = Char.of(code) else panic("there are no surrogates here")
+    if c is '#' | '\u{7f}'..='\u{a0}' | '\u{ad}' { continue }
+    for line in ["{c}CC", "CC{c}"] { expect read_entry(1, line)?.text == line }
+  }
+
+  expect read_entry(1, "CC{each(Mark.all).text}#C")?.structure is some(:unreadable(_))
+}
