@@ -32,6 +32,8 @@
 - A formula needs a carbon, so H2O and HCl are refused.
 - A line of a set ends at LF, CR LF, CR, a vertical tab, U+0085, U+2028 or U+2029, and so does its
   note.
+- Spaces of any kind and invisible marks, such as a byte-order mark, are ignored around a structure.
+  Inside one, they're a mistake.
 - A line that can't be read, or has another formula, is a mistake. It stands for no isomer, and the
   rest of the set is still checked.
 - A bond may be written as a dash, as in `CH3-CH2-OH`. A structure begins with an atom, so

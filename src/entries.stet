@@ -15,7 +15,7 @@ pub fn split_at_line_breaks(text: Str) -> List<Str> {
 
 // Returns none if the line is blank or only a note.
 pub fn read_entry(line_number: Int, line: Str) -> Entry? {
-  text = without_note(line).trim()
+  text = unicode.trim_where(without_note(line), is_invisible)
   if text.is_empty() { return none }
   structure = Structure.molecule(parse_structure(text)) catch e { :unreadable(e) }
   Entry { line_number, text, structure }
@@ -24,9 +24,13 @@ pub fn read_entry(line_number: Int, line: Str) -> Entry? {
 // A # that touches the structure isn't a note, since C#C is how a triple bond is written.
 fn without_note(line: Str) -> Str {
   (before, _) = line.cut('#')
-  is_note = before.is_empty() or before.trim_end().size < before.size
+  (visible, gap) = unicode.split_suffix_where(before, is_invisible)
+  is_note = visible.is_empty() or gap.chars.any(c => c.is_space())
   if is_note { before } else { line }
 }
+
+// Pasted or joined text brings no-break spaces, byte-order marks and the like.
+fn is_invisible(c: Char) -> Bool { c.is_space() or unicode.is_default_ignorable(c) }
 
 expect read_entry(1, each("", " \t", "# butanes", "  # CCCC")) is none
 expect read_entry(1, each("CCO", " CCO\t", "CCO # figure #2", "CCO\t# figure 3"))?.text == "CCO"

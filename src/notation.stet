@@ -37,7 +37,8 @@ fn Reader.read_symbol(edit self) -> Element {
   match @input.peek() {
     some('=' | '#') => fail @input.error("only single bonds are allowed")
     some('0'..='9') => fail @input.error("a number can't go here, and rings aren't allowed")
-    some(' ' | '\t') => fail @input.error("a structure has no spaces, and a note begins with #")
+    some(c) if c.is_space() =>
+      fail @input.error("a structure has no spaces, and a note begins with #")
     else => @count_atoms(1)
   }
 
