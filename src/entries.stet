@@ -35,3 +35,4 @@ fn is_invisible(c: Char) -> Bool { c.is_space() or unicode.is_default_ignorable(
 expect read_entry(1, each("", " \t", "# butanes", "  # CCCC")) is none
 expect read_entry(1, each("CCO", " CCO\t", "CCO # figure #2", "CCO\t# figure 3"))?.text == "CCO"
 expect read_entry(1, "CC#C")?.structure is some(:unreadable(_))
+expect read_entry(1, "CC#C # propyne")?.text == "CC#C"
