@@ -49,3 +49,15 @@ test "nothing that can be seen is dropped from a structure" {
 
   expect read_entry(1, "CC{each(Mark.all).text}#C")?.structure is some(:unreadable(_))
 }
+
+table Piece | text: Str {
+  carbon    | "C"
+  methyl    | "(CH3)"
+  hash      | "#"
+  space     | " "
+}
+
+test "a note never changes how a line is read" (pieces: List<Piece>, note: Text) {
+  line = pieces.map(piece => piece.text).join("")
+  expect read_entry(1, "{line} #{note}") == read_entry(1, line)
+}
