@@ -21,12 +21,18 @@ pub fn read_entry(line_number: Int, line: Str) -> Entry? {
   Entry { line_number, text, structure }
 }
 
-// A # that touches the structure isn't a note, since C#C is how a triple bond is written.
 fn without_note(line: Str) -> Str {
-  (before, _) = line.cut('#')
+  for at, byte in line.bytes {
+    if byte == '#' and can_note_follow(line[..at]) { return line[..at] }
+  }
+
+  line
+}
+
+// A # that touches the structure isn't a note, since C#C is how a triple bond is written.
+fn can_note_follow(before: Str) -> Bool {
   (visible, gap) = unicode.split_suffix_where(before, is_invisible)
-  is_note = visible.is_empty() or gap.chars.any(c => c.is_space())
-  if is_note { before } else { line }
+  visible.is_empty() or gap.chars.any(c => c.is_space())
 }
 
 // Pasted or joined text brings no-break spaces, byte-order marks and the like.
