@@ -6,6 +6,14 @@
   and not left to run out of memory.
 - **Which "bracket notation"?** Taken as a chain of atoms with each branch in round brackets, as in
   SMILES: `CC(C)CO`. The hydrogens may be written too: `CH3CH(CH3)CH2OH`.
+- **Should a textbook's shorthand be read?** It isn't: `(CH3)2CHOH`, `H3C-CH3`, `CH3CHClCH3`,
+  `CH3(CH2)2CH3` and `C2H5OH` are each called a mistake, and their isomers missing. Reading them
+  needs new rules, since a bracket at the start is joined by its last atom in `(CH3CH2)2O`, and any
+  other bracket by its first.
+- **Should a number after a bracket be allowed where no hydrogens are written?** It is, and always
+  counts branches. So `C(C)2C` is isobutane, even if butane was meant, and `C(C)1CC(C)1`, which some
+  SMILES readers take for a ring, is pentane. Nothing warns of this, and such a line can complete a
+  set. Refusing it would also refuse `C(C)4`.
 - **May a structure show only some of its hydrogens?** Not once a carbon has one, however it's
   written. `CH2CH2` and `C(H)2C(H)2` are ethene, and filling them in would pass them off as ethane.
   So `CC(H)(Cl)C` is refused too, while `CCOH` is read.
@@ -36,5 +44,4 @@
   Inside one, they're a mistake.
 - A line that can't be read, or has another formula, is a mistake. It stands for no isomer, and the
   rest of the set is still checked.
-- A bond may be written as a dash, as in `CH3-CH2-OH`. A structure begins with an atom, so
-  `(CH3)2CHOH` and `H3C-CH3` are refused.
+- A bond may be written as a dash, as in `CH3-CH2-OH`.

@@ -45,10 +45,11 @@ Put one structure on each line. Blank lines are skipped, and a `#` that starts a
 space begins a note.
 
 - Write a chain of atoms, starting from any atom. Put each branch in round brackets, after the atom
-  that it hangs from: `CC(C)CO`. A halogen in mid-chain is a branch too: `CC(Cl)C`.
+  that it hangs from: `CC(C)CO`, or `HOCH(CH3)2` and not `(CH3)2CHOH`. A halogen in mid-chain is a
+  branch too: `CC(Cl)C`.
 - Leave the hydrogens out, or write them after their atoms to have them checked as well:
-  `CH3CH(CH3)CH2OH`. Once a hydrogen is written on any carbon, even as `C(H)` or `HC`, none may be
-  left out.
+  `CH3CH(CH3)CH2OH`, or `CH3-CH3` and not `H3C-CH3`. Once a hydrogen is written on any carbon, even
+  as `C(H)` or `HC`, none may be left out.
 - A number after a bracket means that many branches on the same atom: `CH3C(CH3)2CH3`. It never
   lengthens the chain, so write `CH3CH2CH2CH3` and not `CH3(CH2)2CH3`.
 
@@ -92,9 +93,12 @@ The tests compare the program with the models in test/, which share none of its 
   get the model's number.
 - **Formulas.** Of those with up to 17 carbons, 37 hydrogens and two other elements, just the
   allowed ones have to be accepted.
-- **The commands.** Splitting a set into lines and notes, passing values from one part to the next,
-  and the number that `count` prints are tested by running the commands. All that `check` prints is
-  compared with a model on generated sets, and test/run.sh runs the largest formulas.
+- **Finding the structures in a set.** No proof says that every line is read. Generated sets have to
+  get the same report with each kind of line ending, and a note or invisible characters around a
+  structure mustn't change how it's read.
+- **The commands.** Passing values from one part to the next, and the number that `count` prints,
+  are tested by running the commands. All that `check` prints is compared with a model on generated
+  sets, and test/run.sh runs the largest formulas.
 
 ### Checked at run time
 That a command ends without a crash is tested and not proved. Sums and indexes that the compiler
