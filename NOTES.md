@@ -1,38 +1,27 @@
 # Notes
 
 ## Open questions about the spec
-- **How small is "a small formula"?** Taken as 1 to 16 carbons. C16H34O has a quarter of a million
-  isomers, and each further carbon multiplies that by 2.6, so a larger formula is refused at once
-  and not left to run out of memory.
-- **Which "bracket notation"?** Taken as a chain of atoms with each branch in round brackets, as in
-  SMILES: `CC(C)CO`. The hydrogens may be written too: `CH3CH(CH3)CH2OH`.
-- **Should a textbook's shorthand be read?** It isn't: `(CH3)2CHOH`, `H3C-CH3`, `CH3CHClCH3`,
-  `CH3(CH2)2CH3` and `C2H5OH` are each called a mistake, and their isomers missing. Reading them
-  needs new rules, since a bracket at the start is joined by its last atom in `(CH3CH2)2O`, and any
-  other bracket by its first.
-- **Should a number after a bracket be allowed where no hydrogens are written?** It is, and always
-  counts branches. So `C(C)2C` is isobutane, even if butane was meant, and `C(C)1CC(C)1`, which some
-  SMILES readers take for a ring, is pentane. Nothing warns of this, and such a line can complete a
-  set. Refusing it would also refuse `C(C)4`.
-- **May a structure show only some of its hydrogens?** Not once a carbon has one, however it's
-  written. `CH2CH2` and `C(H)2C(H)2` are ethene, and filling them in would pass them off as ethane.
-  So `CC(H)(Cl)C` is refused too, while `CCOH` is read.
-- **What of a formula that needs a ring or a double bond, such as C4H8?** It's refused with the
-  reason. It does have isomers, so a count of 0 would mislead.
-- **Is a set with a repeat or a bad line "complete"?** Yes, if every isomer is in it. The verdict
-  names the repeats and mistakes too, and the exit code is 1.
+- **Should other textbook forms be read?** Just the five in README.md are. So `(CH3)2HC-OH`,
+  `ClH2C-CH3` and `H5C2OH` are mistakes, since hydrogens go before a carbon only where a line begins.
+  So is `CH3CHOCH3CH3`, since `OCH3` isn't one of the groups that may drop their brackets.
 
 ## Rules that must always hold
 1. Every atom has exactly its proper number of bonds.
-2. The same molecule, written from a different end or branch, always gets the same number.
+2. The same molecule always gets the same number, from any end or branch, and condensed or not.
 3. Two different molecules never get the same number.
 4. Every isomer of my formula is counted once, and nothing else is.
 5. My set is declared complete only when it contains every counted structure.
 6. A drawing shows the very molecule that its number stands for.
 7. Every isomer that my set lacks is named and drawn.
-8. A structure is read with the atoms that I wrote. Only hydrogens are ever filled in.
+8. A structure is read with the atoms that I wrote. Only hydrogens are ever filled in, and none once
+   a carbon shows one.
+9. A ring or a double bond is never passed as a chain.
 
 ## Other rules that a user would notice
+- A formula has 16 carbons at most. Each further one would multiply the isomers by 2.6, so a larger
+  formula is refused at once and not left to run out of memory.
+- A formula that needs a ring or a double bond, such as C4H8, is refused with the reason. It does
+  have isomers, so a count of 0 would mislead.
 - An isomer's number depends only on the formula, and never on the set. Alcohols come before
   ethers, and within each kind, longer carbon chains come first.
 - A formula with oxygen covers both alcohols and ethers, even if it's written as C4H9OH.
@@ -44,4 +33,14 @@
   Inside one, they're a mistake.
 - A line that can't be read, or has another formula, is a mistake. It stands for no isomer, and the
   rest of the set is still checked.
-- A bond may be written as a dash, as in `CH3-CH2-OH`.
+- A set with every isomer is "Complete". If it also has a repeat or a mistake, the verdict names
+  those too, and the exit code is 1.
+- Branches go in round brackets.
+- Partly written hydrogens are refused. `CH2CH2` and `C(H)2C(H)2` are ethene, and filling them in
+  would pass them off as ethane. So `CC(H)(Cl)C` is refused too, while `CCOH` is read.
+- Where no carbon shows a hydrogen, a number after a bracket is a mistake, reported at the first such
+  number, and no condensed form is read.
+- `C3H7` and the larger alkyl groups are mistakes, reported at their C and named in plain digits.
+- An atom with the wrong bonds is reported at its symbol. If there are several, any one may be named.
+  A bracket that begins a line and lacks no bond is reported as one bond too many on its first atom.
+- The report quotes a structure as it was written, and a mistake's position counts its characters.
