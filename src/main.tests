@@ -121,6 +121,30 @@ test "check draws every isomer that's missing" with scenarios {
   })
 }
 
+test "a ring doesn't complete a set of chains" with scenarios {
+  input = """
+    C(C)1CC(C)1
+    CC(C)CC
+    CC(C)(C)C
+    """
+  expected = """
+    Line 1: C(C)1CC(C)1 is a mistake: at character 5, a number after a bracket needs the hydrogens written.
+    Line 2: CC(C)CC is isomer 2.
+    Line 3: CC(C)(C)C is isomer 3.
+
+    Missing isomer 1: CCCCC
+
+        CH3-CH2-CH2-CH2-CH3
+
+    Incomplete: 2 of 3 isomers of C5H12, with 0 repeats and 1 mistake.
+
+    """
+  with_tool(() => {
+    expect run_command("check C5H12", input: input)
+      == CommandResult { exit_code: 1, stdout: expected }
+  })
+}
+
 fn counted(count: Int, noun: Str) -> Text { "{count} {noun}{if count == 1 { "" } else { "s" }}" }
 
 // What check has to print, given what draw prints. The models say which isomer each line is.
