@@ -139,6 +139,23 @@ test "a double bond, a triple bond or a radical isn't filled in with hydrogens" 
   expect parse_structure(each("CH2CH2", "CHCH", "CH2O", "CH2CHCl", "CCH", "CH3CH2", "CH3C")) fails _
 }
 
+// A number there may close a ring, lengthen the chain or count branches. With no hydrogens to tell
+// which, any reading could be a molecule that wasn't meant.
+test "a structure without hydrogens is refused with a number anywhere, or a ring's pair of them" {
+  number = each(1..=4)
+  for graph in all_graphs(symbols_of(each(1..=5), each("", "O", "Cl"))) {
+    for text in graph.atoms().flat_map(atom => spellings(graph, atom, none, false)) {
+      for end in 0..=text.size {
+        marked = "{text[..end]}{number}{text[end..]}"
+        expect parse_structure(marked) fails _
+        for start in 0..end {
+          expect parse_structure("{marked[..start]}{number}{marked[start..]}") fails _
+        }
+      }
+    }
+  }
+}
+
 test "hydrogens on a carbon are checked, however they're written" {
   expect standard_text("C(H)2C(H)2") == "6: this C has 3 bonds, but must have 4"
   expect standard_text("C(H)(H)C(H)-H") == "8: this C has 3 bonds, but must have 4"
