@@ -51,7 +51,8 @@ space begins a note.
   `CH3CH(CH3)CH2OH`, or `CH3-CH3` and not `H3C-CH3`. Once a hydrogen is written on any carbon, even
   as `C(H)` or `HC`, none may be left out.
 - A number after a bracket means that many branches on the same atom: `CH3C(CH3)2CH3`. It never
-  lengthens the chain, so write `CH3CH2CH2CH3` and not `CH3(CH2)2CH3`.
+  lengthens the chain, so write `CH3CH2CH2CH3` and not `CH3(CH2)2CH3`. It needs the hydrogens
+  written, so `C(C)4` is a mistake.
 
 ## What's proved, and what's tested
 ### Proved

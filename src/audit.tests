@@ -7,7 +7,7 @@ table Line          | text: Str        | number: Int {
   bent_pentane      | "C(CC)CC"        | 1
   isopentane        | "CC(C)CC"        | 2
   turned_isopentane | "CH3CH2CH(CH3)2" | 2
-  neopentane        | "C(C)4"          | 3
+  neopentane        | "C(CH3)4"        | 3
   butane            | "CCCC"           | 0
   pentanol          | "CCCCCO"         | 0
   unclosed          | "CC(C)(C)(C"     | 0

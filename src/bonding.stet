@@ -36,7 +36,7 @@ pub fn molecule_of(first: Atom) -> Molecule {
 }
 
 // Whether a hydrogen is written on any carbon from here on, in any way: CH, C(H), C-H or HC.
-fn Atom.shows_hydrogens(self) -> Bool {
+pub fn Atom.shows_hydrogens(self) -> Bool {
   claim result == has_hydrogen_on_carbon(self)
 
   if @element is :carbon and @hydrogens > 0 { return true }

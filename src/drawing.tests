@@ -16,7 +16,12 @@ test "every drawing reads back as its molecule" {
 
 test "a crowded molecule reads back" {
   molecule = parse_structure(
-    each("C(C(C)3)4", "C(C(C)3)3C(C)2O", "C(C(C)2C(C)3)2(C(C)(O)C)C", "C(C(C(C)3)3)2(C)Cl")
+    each(
+      "C(C(CH3)3)4",
+      "C(C(CH3)3)3C(CH3)2OH",
+      "C(C(CH3)2C(CH3)3)2(C(CH3)(OH)CH3)CH3",
+      "C(C(C(CH3)3)3)2(CH3)Cl",
+    )
   )
   shown = each(molecule, molecule.standard())
   expect read_drawing(draw(shown)).key() == graph_of(molecule).key()

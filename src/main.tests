@@ -195,10 +195,10 @@ fn expected_check(formula: Str, listing: Str, lines: [Line]) -> CommandResult {
 table Line        | text: Str      | formula: Str | problem: Str {
   propanol        | "CCCO"         | "C3H8O"      | ""
   turned_propanol | "HOCH2CH2CH3"  | "C3H8O"      | ""
-  isopropanol     | "OC(C)2"       | "C3H8O"      | ""
+  isopropanol     | "OC(C)C"       | "C3H8O"      | ""
   ether           | "CH3-O-CH2CH3" | "C3H8O"      | ""
   butanol         | "CC(O)CC"      | "C4H10O"     | ""
-  diethyl_ether   | "O(CC)2"       | "C4H10O"     | ""
+  diethyl_ether   | "O(CC)CC"      | "C4H10O"     | ""
   iodoethane      | "ICC"          | "C2H5I"      | ""
   ethene          | "CH2CH2"       | ""           | "at character 4, this C has 3 bonds, but must have 4"
   blank           | ""             | ""           | ""
@@ -240,8 +240,8 @@ test "a set passes only if it's complete and has nothing extra" with scenarios {
   (input, verdict) = each(
     ("", "Incomplete: 0 of 2 isomers of C4H10, with 0 repeats and 0 mistakes."),
     ("CCCC\nC(C)CC", "Incomplete: 1 of 2 isomers of C4H10, with 1 repeat and 0 mistakes."),
-    ("CCCC\nC(C)3\nCCCC", "Complete: 2 of 2 isomers of C4H10, with 1 repeat and 0 mistakes."),
-    ("CCCC\nC(C)3\nCCC", "Complete: 2 of 2 isomers of C4H10, with 0 repeats and 1 mistake."),
+    ("CCCC\nC(C)(C)C\nCCCC", "Complete: 2 of 2 isomers of C4H10, with 1 repeat and 0 mistakes."),
+    ("CCCC\nC(C)(C)C\nCCC", "Complete: 2 of 2 isomers of C4H10, with 0 repeats and 1 mistake."),
   )
   with_tool(() => {
     checked = run_command("check C4H10", input: input)

@@ -14,15 +14,38 @@ const max_atoms = 3 * max_carbons + 3
 type Reader { input: scan.Scanner, atoms_read: Int = 0 }
 
 pub fn parse_structure(text: Str) -> Molecule {
-  var reader = Reader { input: scan.new(text) }
-  first = reader.read_chain()
-  if not reader.input.is_at_end() { fail reader.input.error("this bracket was never opened") }
+  input = scan.new(text)
 
+  // Such a number may close a ring or lengthen the chain, and only hydrogens would show that.
+  if number_after_bracket(text) is some(offset) and not shows_hydrogens(input) {
+    fail input.error_at(offset, "a number after a bracket needs the hydrogens written")
+  }
+
+  first = read_line(input)
   molecule_of(first) catch atom {
     found = atom.bonds.with_noun("bond", "bonds")
     message = "this {atom.element.symbol} has {found}, but must have {atom.element.bonds}"
-    fail reader.input.error_at(atom.offset, message)
+    fail input.error_at(atom.offset, message)
   }
+}
+
+fn number_after_bracket(text: Str) -> Size? {
+  for at in 1..text.size {
+    if text[at - 1] == ')' and text[at].is_digit() { return at }
+  }
+
+  none
+}
+
+fn shows_hydrogens(input: scan.Scanner) -> Bool {
+  input.text.has('H') and read_line(input).shows_hydrogens()
+}
+
+fn read_line(input: scan.Scanner) -> Atom {
+  var reader = Reader { input }
+  first = reader.read_chain()
+  if not reader.input.is_at_end() { fail reader.input.error("this bracket was never opened") }
+  first
 }
 
 // Reads an atom and all that follows it, up to a closing bracket or the end.

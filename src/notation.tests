@@ -98,8 +98,8 @@ test "a huge structure is refused" {
   text = each(
     "C".repeat(100_000),
     "C(".repeat(100_000),
-    "C(C)4000000000",
-    "C(".repeat(30) + "C" + ")3".repeat(30),
+    "C(CH3)4000000000",
+    "C(".repeat(30) + "CH3" + ")3".repeat(30),
   )
   expect standard_text(text).ends_with("this is larger than any formula that's allowed")
 }
@@ -137,6 +137,14 @@ test "a bracket that's repeated any number of times is read only if there are bo
 
 test "a double bond, a triple bond or a radical isn't filled in with hydrogens" {
   expect parse_structure(each("CH2CH2", "CHCH", "CH2O", "CH2CHCl", "CCH", "CH3CH2", "CH3C")) fails _
+}
+
+test "a number after a bracket needs a hydrogen on a carbon" {
+  refusal = "a number after a bracket needs the hydrogens written"
+  expect standard_text(each("C(C)4", "C(C)2C", "C(C)1CC(C)1", "C(C)2OH", "C(C)5", "C(C)4000000000"))
+    == "5: {refusal}"
+  expect standard_text(each("C(C(C)2)2", "CCO(H)1")) == "7: {refusal}"
+  expect standard_text("C(H)4") == "C"
 }
 
 // A number there may close a ring, lengthen the chain or count branches. With no hydrogens to tell
@@ -189,8 +197,14 @@ test "any run of tokens is read as the model reads it" (tokens: List<Token>) {
 
 // Random tokens seldom make a structure, so this starts from one.
 test "a structure with a typing slip is read as the model reads it" {
-  text =
-    each("CH3C(CH3)2CH2OH", "CC(C(C)2F)(-C)C", "HOCH(CH2-CH3)2", "C(C(CH3)3)3Br", "IC(H)2C(H)3")
+  text = each(
+    "CH3C(CH3)2CH2OH",
+    "CC(C(C)2F)(-C)C",
+    "CC(C(C)(C)F)(-C)C",
+    "HOCH(CH2-CH3)2",
+    "C(C(CH3)3)3Br",
+    "IC(H)2C(H)3",
+  )
   slips = Token.all.map(token => Text(token.text)) + ["", "0", "1", "3", "4", "F", "Br", "I"]
   for at in 0..=text.size {
     for typed in slips {

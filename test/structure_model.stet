@@ -11,6 +11,10 @@ pub fn read_structure(text: Str) -> Graph? {
     graph.symbols[atom] == "C" and graph.neighbors[atom].any(next => graph.symbols[next] == "H")
   })
 
+  if not is_exact and text.split(')').list()[1..].any(after => after.skip(0, digits) > 0) {
+    return none
+  }
+
   for atom in 0..graph.symbols.size {
     free_bonds = graph.hydrogens(atom)
     if free_bonds < 0 or (free_bonds > 0 and is_exact) { return none }
@@ -27,7 +31,7 @@ fn cut_count(text: Str) -> (Int, Str)? {
   (try text[..end].to_int(), text[end..])
 }
 
-// Spells out C(C)2 as C(C)(C).
+// Spells out C(H)2 as C(H)(H).
 fn without_repeats(text: Str) -> Text? {
   var done = "", openings = List<Int>(), rest = text
   while not rest.is_empty() {
