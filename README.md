@@ -53,6 +53,8 @@ space begins a note.
 - A number after a bracket means that many branches on the same atom: `CH3C(CH3)2CH3`. It never
   lengthens the chain, so write `CH3CH2CH2CH3` and not `CH3(CH2)2CH3`. It needs the hydrogens
   written, so `C(C)4` is a mistake.
+- A bond may be written as a dash or an en dash. The subscripts ₀ to ₉ are digits, here and in a
+  formula: `CH₃–CH₂–OH`.
 
 ## What's proved, and what's tested
 ### Proved

@@ -1,4 +1,4 @@
-import /test/model { formula_of, other_atoms }
+import /test/model { formula_of, other_atoms, with_subscripts }
 
 fn refusal(text: Str) -> Text {
   formula = parse_formula(text) catch e { return e.reason }
@@ -15,6 +15,11 @@ test "elements may be repeated, and in any order" {
   expect parse_formula("CH3CH2OH").text() == "C2H6O"
   expect parse_formula("C1H4").text() == "CH4"
   expect parse_formula("BrH3C").text() == "CH3Br"
+}
+
+test "subscript digits are digits" (formula: Formula) {
+  expect parse_formula(with_subscripts(formula.text())) == formula
+  expect parse_formula("C1₀H₂2").text() == "C10H22"
 }
 
 test "a formula reads back from its text" (formula: Formula) {
@@ -54,7 +59,7 @@ test "of all the counts of atoms, just those of a saturated formula are read" {
 }
 
 test "a mistyped formula is refused" {
-  expect refusal(each("c4h10", "C4 H10", "C-4", "C₄H₁₀", "2CH4"))
+  expect refusal(each("c4h10", "C4 H10", "C-4", "C⁴H¹⁰", "C₄–H₁₀", "2CH4"))
     == "expected an element, such as C, O or Cl"
   expect refusal("C2H6O0") == "a count can't begin with zero"
   expect refusal(each("C4294967296", "CH99999999999999999999")) == "that count is far too large"

@@ -2,7 +2,7 @@
 // from, as in CC(C)CO or CH3CH(CH3)CH2OH.
 import scan
 import ./bonding { Atom, molecule_of }
-import ./element { Element, read_count, read_element }
+import ./element { Element, read_count, read_element, with_plain_digits }
 import ./formula { max_carbons }
 import ./group { Group, hydrogen }
 import ./molecule { Molecule }
@@ -11,13 +11,16 @@ import ./molecule { Molecule }
 // there keeps a very long line from overflowing the stack.
 const max_atoms = 3 * max_carbons + 3
 
+const en_dash = "–"
+
 type Reader { input: scan.Scanner, atoms_read: Int = 0 }
 
 pub fn parse_structure(text: Str) -> Molecule {
-  input = scan.new(text)
+  plain = with_plain_digits(text).replace(en_dash, "-")
+  input = scan.new(plain)
 
   // Such a number may close a ring or lengthen the chain, and only hydrogens would show that.
-  if number_after_bracket(text) is some(offset) and not shows_hydrogens(input) {
+  if number_after_bracket(plain) is some(offset) and not shows_hydrogens(input) {
     fail input.error_at(offset, "a number after a bracket needs the hydrogens written")
   }
 

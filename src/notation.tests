@@ -1,6 +1,8 @@
 import ./catalog { Catalog }
 import ./formula { parse_formula }
-import /test/model { Graph, all_graphs, formula_of, graph_of, other_atoms, symbols_of }
+import /test/model {
+  Graph, all_graphs, formula_of, graph_of, other_atoms, symbols_of, with_subscripts,
+}
 import /test/structure_model { read_structure }
 
 fn standard_text(text: Str) -> Text {
@@ -69,6 +71,14 @@ test "hydrogens, dashes and repeated branches may be written" {
   expect standard_text(each("CH3C(CH3)2CH3", "C(CH3)4", "C(C)(C)(C)(C)")) == "CC(C)(C)C"
 }
 
+test "subscript digits are digits, and an en dash is a dash" {
+  expect standard_text(each("CH₃–CH(CH₃)₂", "CH3–CH(-CH₃)2")) == "CC(C)C"
+  expect standard_text("CH₃–CH–CH₃") == "5: this C has 3 bonds, but must have 4"
+  expect standard_text("C–C(C)₂") == "7: a number after a bracket needs the hydrogens written"
+  expect standard_text(each("CH₃—CH₃", "CH₃−CH₃", "CH₃³", "CH₃₊"))
+    == "4: expected an element, such as C, O or Cl"
+}
+
 test "an atom with the wrong number of bonds is refused" {
   expect standard_text("CC(C)(C)(C)C") == "2: this C has 5 bonds, but must have 4"
   expect standard_text("CO(C)C") == "2: this O has 3 bonds, but must have 2"
@@ -113,6 +123,9 @@ fn expect_model_agrees(text: Str) {
   }
 
   expect (text, key) == (text, expected?.key())
+
+  // As a book prints it, it's the same molecule, or the same mistake at the same character.
+  expect standard_text(with_subscripts(text).replace("-", "–")) == standard_text(text)
 }
 
 // Each _ stands for the hydrogens of the atom before it.

@@ -128,3 +128,12 @@ pub fn formula_of(carbons: Int, other: Str) -> Text {
   start = if carbons == 1 { Text("C") } else { "C{carbons}" }
   "{start}H{2 * carbons + if other is "" | "O" { 2 } else { 1 }}{other}"
 }
+
+pub fn with_subscripts(text: Str) -> Text {
+  var printed = Text(text)
+  for digit, subscript in "₀₁₂₃₄₅₆₇₈₉".char_list() {
+    printed = printed.replace("{digit}", "{subscript}")
+  }
+
+  printed
+}
