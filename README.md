@@ -50,11 +50,15 @@ space begins a note.
 - Leave the hydrogens out, or write them after their atoms to have them checked as well:
   `CH3CH(CH3)CH2OH`, or `CH3-CH3` and not `H3C-CH3`. Once a hydrogen is written on any carbon, even
   as `C(H)` or `HC`, none may be left out.
-- A number after a bracket means that many branches on the same atom: `CH3C(CH3)2CH3`. It never
-  lengthens the chain, so write `CH3CH2CH2CH3` and not `CH3(CH2)2CH3`. It needs the hydrogens
-  written, so `C(C)4` is a mistake.
+- A number after a bracket means that many branches on the same atom: `CH3C(CH3)2CH3`. It needs
+  the hydrogens written, so `C(C)4` is a mistake.
 - A bond may be written as a dash or an en dash. The subscripts ₀ to ₉ are digits, here and in a
   formula: `CH₃–CH₂–OH`.
+
+### Condensed formulas
+A line that shows every hydrogen may also use these forms, alone or together.
+
+- `(CH2)` is always a link of the chain, and its number repeats it: `CH3(CH2)2CH3` is butane.
 
 ## What's proved, and what's tested
 ### Proved

@@ -145,6 +145,32 @@ test "a ring doesn't complete a set of chains" with scenarios {
   })
 }
 
+test "a number after a bracket is read only where hydrogens are written" with scenarios {
+  input = """
+    CCCC
+    C(C)2C
+    CC(C)2
+    CH(CH3)3
+    CH3(CH2)2CH3
+    C(H)3C(H)2C(H)2C(H)3
+    """
+  expected = """
+    Line 1: CCCC is isomer 1.
+    Line 2: C(C)2C is a mistake: at character 5, a number after a bracket needs the hydrogens written.
+    Line 3: CC(C)2 is a mistake: at character 6, a number after a bracket needs the hydrogens written.
+    Line 4: CH(CH3)3 is isomer 2.
+    Line 5: CH3(CH2)2CH3 is a repeat of isomer 1, from line 1.
+    Line 6: C(H)3C(H)2C(H)2C(H)3 is a repeat of isomer 1, from line 1.
+
+    Complete: 2 of 2 isomers of C4H10, with 2 repeats and 2 mistakes.
+
+    """
+  with_tool(() => {
+    expect run_command("check C4H10", input: input)
+      == CommandResult { exit_code: 1, stdout: expected }
+  })
+}
+
 fn counted(count: Int, noun: Str) -> Text { "{count} {noun}{if count == 1 { "" } else { "s" }}" }
 
 // What check has to print, given what draw prints. The models say which isomer each line is.

@@ -13,6 +13,9 @@ const max_atoms = 3 * max_carbons + 3
 
 const en_dash = "–"
 
+// These brackets lengthen the chain, and are never a branch.
+const link = "(CH2)"
+
 type Reader { input: scan.Scanner, atoms_read: Int = 0 }
 
 pub fn parse_structure(text: Str) -> Molecule {
@@ -53,10 +56,27 @@ fn read_line(input: scan.Scanner) -> Atom {
 
 // Reads an atom and all that follows it, up to a closing bracket or the end.
 fn Reader.read_chain(edit self) -> Atom {
+  if @is_at(link) { return @read_links() }
+
   offset = @input.offset()
   element = @read_symbol()
   hydrogens = if @input.eat("H") { read_count(edit @input) } else { 0 }
   Atom { offset, element, hydrogens, branches: @read_branches() }
+}
+
+// Reads (CH2) or a run such as (CH2)3, and all that follows its last carbon.
+fn Reader.read_links(edit self) -> Atom {
+  offset = @input.offset() + 1
+  _ = @input.eat(link)
+  copies = read_count(edit @input)
+  @count_atoms(copies)
+
+  var chain = Atom { offset, element: :carbon, hydrogens: 2, branches: @read_branches() }
+  for _ in 1..copies {
+    chain = Atom { offset, element: :carbon, hydrogens: 2, branches: [chain] }
+  }
+
+  chain
 }
 
 fn Reader.read_symbol(edit self) -> Element {
@@ -74,7 +94,7 @@ fn Reader.read_symbol(edit self) -> Element {
 // Reads the branches in brackets, and then the rest of the chain, which is one more branch.
 fn Reader.read_branches(edit self) -> List<Atom> {
   var branches = List<Atom>()
-  while @input.peek() is some('(') { branches.append(@read_bracket()) }
+  while @is_at("(") and not @is_at(link) { branches.append(@read_bracket()) }
   if @input.peek() is not none | some(')') { branches.push(@read_branch()) }
   branches
 }
@@ -96,6 +116,8 @@ fn Reader.read_branch(edit self) -> Atom {
   _ = @input.eat("-")
   @read_chain()
 }
+
+fn Reader.is_at(self, text: Str) -> Bool { @input.rest.starts_with(text) }
 
 fn Reader.count_atoms(edit self, count: Int) {
   @atoms_read += count

@@ -79,6 +79,20 @@ test "subscript digits are digits, and an en dash is a dash" {
     == "4: expected an element, such as C, O or Cl"
 }
 
+test "(CH2) is a link of the chain, wherever it stands" {
+  butane = each("CH3(CH2)2CH3", "CH3-(CH2)2-CH3", "CH3(CH2)(CH2)1CH3", "H(CH2)4H", "CH3(CH2)2(CH3)")
+  expect standard_text(butane) == "CCCC"
+  expect standard_text("(CH2)(CH3)2") == "CCC"
+  expect standard_text("CH((CH2)2CH3)(CH3)(CH2)2CH3") == "CCCC(C)CCC"
+  expect standard_text("HO(CH2)16H") == "C".repeat(16) + "O"
+}
+
+test "links don't close a ring" {
+  expect standard_text("(CH2)4O") == "7: this O has 1 bond, but must have 2"
+  expect standard_text("(CH2)6") == "2: this C has 3 bonds, but must have 4"
+  expect standard_text("C(CH2)2C") == "8: this C has 1 bond, but must have 4"
+}
+
 test "an atom with the wrong number of bonds is refused" {
   expect standard_text("CC(C)(C)(C)C") == "2: this C has 5 bonds, but must have 4"
   expect standard_text("CO(C)C") == "2: this O has 3 bonds, but must have 2"
@@ -109,6 +123,8 @@ test "a huge structure is refused" {
     "C".repeat(100_000),
     "C(".repeat(100_000),
     "C(CH3)4000000000",
+    "CH3(CH2)4000000000CH3",
+    "(CH2)".repeat(100_000),
     "C(".repeat(30) + "CH3" + ")3".repeat(30),
   )
   expect standard_text(text).ends_with("this is larger than any formula that's allowed")
@@ -143,8 +159,8 @@ test "a structure with any numbers of hydrogens is read only if they fill its bo
 
 test "a bracket that's repeated any number of times is read only if there are bonds for it" {
   before = each("C", "CC", "CH", "CH2", "O", "CO", "Br")
-  branch = each("C", "CH3", "H")
-  after = each("", "C")
+  branch = each("C", "CH3", "H", "CH2")
+  after = each("", "C", "H")
   for count in 0..=12 { expect_model_agrees("{before}({branch}){count}{after}") }
 }
 
@@ -217,6 +233,7 @@ test "a structure with a typing slip is read as the model reads it" {
     "HOCH(CH2-CH3)2",
     "C(C(CH3)3)3Br",
     "IC(H)2C(H)3",
+    "CH3-(CH2)2CH((CH2)F)CH3",
   )
   slips = Token.all.map(token => Text(token.text)) + ["", "0", "1", "3", "4", "F", "Br", "I"]
   for at in 0..=text.size {

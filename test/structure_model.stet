@@ -4,16 +4,20 @@ import ./model { Graph }
 const digits = ascii_set("0123456789")
 const symbols: List<Text> = ["Cl", "Br", "C", "O", "F", "I", "H"]
 
-// Returns none if the text isn't a structure, or an atom has the wrong number of bonds.
+// Returns none if the text isn't a structure, or an atom has the wrong number of bonds. The
+// condensed forms come second, so they can't change what any other line means.
 pub fn read_structure(text: Str) -> Graph? {
-  graph = try written_atoms(try without_repeats(text))
+  read_as(text, is_condensed: false) else read_as(text, is_condensed: true)
+}
+
+fn read_as(text: Str, is_condensed: Bool) -> Graph? {
+  graph = try written_atoms(try without_repeats(text), is_condensed)
   is_exact = graph.atoms().any(atom => {
     graph.symbols[atom] == "C" and graph.neighbors[atom].any(next => graph.symbols[next] == "H")
   })
 
-  if not is_exact and text.split(')').list()[1..].any(after => after.skip(0, digits) > 0) {
-    return none
-  }
+  has_repeat = text.split(')').list()[1..].any(after => after.skip(0, digits) > 0)
+  if (has_repeat or is_condensed) and not is_exact { return none }
 
   for atom in 0..graph.symbols.size {
     free_bonds = graph.hydrogens(atom)
@@ -41,7 +45,7 @@ fn without_repeats(text: Str) -> Text? {
     done.add(character)
     if character == ")" {
       (copies, after) = try cut_count(rest)
-      if copies > 4 { return none }
+      if copies > if done.ends_with("(CH2)") { 99 } else { 4 } { return none }
       done.add(done[try openings.pop()..].repeat(copies - 1))
       rest = after
     }
@@ -51,34 +55,43 @@ fn without_repeats(text: Str) -> Text? {
 }
 
 // Every atom that's written, even the hydrogens. The brackets have to be balanced.
-fn written_atoms(text: Str) -> Graph? {
-  if ["((", "()", "-(", "-)", "--"].any(pair => text.contains(pair)) { return none }
-  if text.is_empty() or text[0] is '(' | '-' or text.ends_with("-") { return none }
-
+fn written_atoms(text: Str, is_condensed: Bool) -> Graph? {
   var graph = Graph {}, last: Int? = none, forks = List<Int?>(), rest = text
   while not rest.is_empty() {
-    if rest[0] is '(' | ')' | '-' {
+    before = text[..text.size - rest.size]
+    is_link = is_condensed and rest.starts_with("(CH2)")
+    if rest[0] is '(' | ')' | '-' and not is_link {
+      if before.ends_with("-") or last is none { return none }
+      if rest[0] != '-' and before.ends_with("(") { return none }
       if rest[0] == '(' { forks.push(last) }
       if rest[0] == ')' { last = try forks.pop() }
       rest = rest[1..]
       continue
     }
 
-    symbol = try symbols.first_where(symbol => rest.starts_with(symbol))
-    rest = rest[symbol.size..]
-    atom = graph.add_atom(symbol)
+    (symbol, hydrogens, after) = if is_link { ("C", 2, rest[5..]) } else { try cut_atom(rest) }
+    atom = add_with_hydrogens(edit graph, symbol, hydrogens)
     if last is some(earlier) { graph.add_bond(earlier, atom) }
     last = atom
-
-    if rest.starts_with("H") {
-      (count, after) = try cut_count(rest[1..])
-      if count > 4 { return none }
-      for _ in 0..count { graph.add_bond(atom, graph.add_atom("H")) }
-      rest = after
-    }
+    rest = after
   }
 
-  graph
+  if last is none or text.ends_with("-") { none } else { graph }
+}
+
+// Takes a symbol and its hydrogens off the front of the text.
+fn cut_atom(text: Str) -> (Str, Int, Str)? {
+  symbol = try symbols.first_where(symbol => text.starts_with(symbol))
+  rest = text[symbol.size..]
+  if not rest.starts_with("H") { return (symbol, 0, rest) }
+  (hydrogens, after) = try cut_count(rest[1..])
+  if hydrogens > 4 { none } else { (symbol, hydrogens, after) }
+}
+
+fn add_with_hydrogens(edit graph: Graph, symbol: Str, hydrogens: Int) -> Int {
+  atom = graph.add_atom(symbol)
+  for _ in 0..hydrogens { graph.add_bond(atom, graph.add_atom("H")) }
+  atom
 }
 
 fn without_hydrogens(graph: Graph) -> Graph {
