@@ -2,7 +2,7 @@
 // from, as in CC(C)CO or CH3CH(CH3)CH2OH.
 import scan
 import ./bonding { Atom, molecule_of }
-import ./element { Element, read_count, read_element, with_plain_digits }
+import ./element { Element, digits, read_count, read_element, with_plain_digits }
 import ./formula { max_carbons }
 import ./group { Group, hydrogen }
 import ./molecule { Molecule }
@@ -15,6 +15,8 @@ const en_dash = "–"
 
 // These brackets lengthen the chain, and are never a branch.
 const link = "(CH2)"
+
+const ethyl = "C2H5"
 
 type Reader { input: scan.Scanner, atoms_read: Int = 0 }
 
@@ -58,10 +60,9 @@ fn read_line(input: scan.Scanner) -> Atom {
 fn Reader.read_chain(edit self) -> Atom {
   if @is_at(link) { return @read_links() }
 
-  offset = @input.offset()
-  element = @read_symbol()
-  hydrogens = if @input.eat("H") { read_count(edit @input) } else { 0 }
-  Atom { offset, element, hydrogens, branches: @read_branches() }
+  var atom = @read_atom()
+  atom.branches.append(@read_branches())
+  atom
 }
 
 // Reads (CH2) or a run such as (CH2)3, and all that follows its last carbon.
@@ -77,6 +78,30 @@ fn Reader.read_links(edit self) -> Atom {
   }
 
   chain
+}
+
+// Reads a symbol and its hydrogens. For an ethyl group, that's its CH2, with the CH3 as a branch.
+fn Reader.read_atom(edit self) -> Atom {
+  offset = @input.offset()
+  if @alkyl_ahead() is some(alkyl) {
+    if alkyl != ethyl { fail @input.error("{alkyl} could be more than one group") }
+    @count_atoms(2)
+    _ = @input.eat(ethyl)
+    methyl = Atom { offset, element: :carbon, hydrogens: 3, branches: [] }
+    return Atom { offset, element: :carbon, hydrogens: 2, branches: [methyl] }
+  }
+
+  element = @read_symbol()
+  hydrogens = if @input.eat("H") { read_count(edit @input) } else { 0 }
+  Atom { offset, element, hydrogens, branches: [] }
+}
+
+// The formula that comes next, if it's C2H5, C3H7 or a larger alkyl group's.
+fn Reader.alkyl_ahead(self) -> Text? {
+  after = try @input.rest.strip_prefix("C")
+  carbons = Int(try u32.of(try after[..after.skip(0, digits)].to_int()))
+  formula = "C{carbons}H{2 * carbons + 1}"
+  if carbons >= 2 and @is_at_group(formula) { formula } else { none }
 }
 
 fn Reader.read_symbol(edit self) -> Element {
@@ -118,6 +143,11 @@ fn Reader.read_branch(edit self) -> Atom {
 }
 
 fn Reader.is_at(self, text: Str) -> Bool { @input.rest.starts_with(text) }
+
+// A further digit would make it something else, such as C2H51.
+fn Reader.is_at_group(self, group: Str) -> Bool {
+  @is_at(group) and @input.rest.get(group.size) is not some('0'..='9')
+}
 
 fn Reader.count_atoms(edit self, count: Int) {
   @atoms_read += count

@@ -93,6 +93,29 @@ test "links don't close a ring" {
   expect standard_text("C(CH2)2C") == "8: this C has 1 bond, but must have 4"
 }
 
+test "C2H5 is an ethyl group, joined by its CH2" {
+  expect standard_text(each("C2H5OC2H5", "C2H5-O-CH2CH3", "O(C2H5)2")) == "CCOCC"
+  expect standard_text("CH3CH(C2H5)OH") == "CCC(O)C"
+  expect standard_text(each("C2H5H", "HC2H5")) == "CC"
+  expect standard_text("C2H5") == "1: this C has 3 bonds, but must have 4"
+  expect standard_text("CH3-C2H5-CH3") == "5: this C has 5 bonds, but must have 4"
+  expect standard_text("C2H5CO") == "6: this O has 1 bond, but must have 2"
+}
+
+test "a larger alkyl group doesn't say which shape is meant" {
+  before = each("", "CH3O", "CH3CH2-", "CH3CH(", "C2H5")
+  for carbons in 3..=120 {
+    alkyl = "C{carbons}H{2 * carbons + 1}"
+    expect standard_text("{before}{with_subscripts(alkyl)}")
+      == "{before.size + 1}: {alkyl} could be more than one group"
+  }
+}
+
+test "no other formula stands for a group" {
+  formula = each("C1H3", "C2H4", "C2H6", "C2H51", "C02H5", "C3H8", "C6H5", "C9223372036854775807H1")
+  expect standard_text("{formula}OH") == "2: a number can't go here, and rings aren't allowed"
+}
+
 test "an atom with the wrong number of bonds is refused" {
   expect standard_text("CC(C)(C)(C)C") == "2: this C has 5 bonds, but must have 4"
   expect standard_text("CO(C)C") == "2: this O has 3 bonds, but must have 2"
@@ -125,6 +148,7 @@ test "a huge structure is refused" {
     "C(CH3)4000000000",
     "CH3(CH2)4000000000CH3",
     "(CH2)".repeat(100_000),
+    "C2H5".repeat(100_000),
     "C(".repeat(30) + "CH3" + ")3".repeat(30),
   )
   expect standard_text(text).ends_with("this is larger than any formula that's allowed")
@@ -234,6 +258,7 @@ test "a structure with a typing slip is read as the model reads it" {
     "C(C(CH3)3)3Br",
     "IC(H)2C(H)3",
     "CH3-(CH2)2CH((CH2)F)CH3",
+    "C2H5CH(C2H5)OC2H5",
   )
   slips = Token.all.map(token => Text(token.text)) + ["", "0", "1", "3", "4", "F", "Br", "I"]
   for at in 0..=text.size {

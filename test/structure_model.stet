@@ -69,8 +69,17 @@ fn written_atoms(text: Str, is_condensed: Bool) -> Graph? {
       continue
     }
 
-    (symbol, hydrogens, after) = if is_link { ("C", 2, rest[5..]) } else { try cut_atom(rest) }
+    is_ethyl = is_condensed and rest.starts_with("C2H5")
+    (symbol, hydrogens, after) = if is_link {
+      ("C", 2, rest[5..])
+    } else if is_ethyl {
+      ("C", 2, rest[4..])
+    } else {
+      try cut_atom(rest)
+    }
+
     atom = add_with_hydrogens(edit graph, symbol, hydrogens)
+    if is_ethyl { graph.add_bond(atom, add_with_hydrogens(edit graph, "C", 3)) }
     if last is some(earlier) { graph.add_bond(earlier, atom) }
     last = atom
     rest = after
