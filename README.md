@@ -61,6 +61,9 @@ A line that shows every hydrogen may also use these forms, alone or together.
 - `(CH2)` is always a link of the chain, and its number repeats it: `CH3(CH2)2CH3` is butane.
 - `C2H5` is an ethyl group, joined by its CH2: `C2H5OC2H5`. `C3H7`, `C4H9` and larger groups don't
   say which shape is meant, so each is a mistake.
+- A halogen, `OH`, `CH3` or `C2H5` in mid-chain is a branch of the carbon before it, as if in
+  brackets: `CH3CHClCH3`, `CH3CCl(CH3)2`. Any other branch needs its brackets. A dash is a bond, so
+  `CH3-CH-Cl-CH3` is a mistake.
 
 ## What's proved, and what's tested
 ### Proved

@@ -171,6 +171,32 @@ test "a number after a bracket is read only where hydrogens are written" with sc
   })
 }
 
+test "check reads branches without their brackets" with scenarios {
+  input = """
+    Cl(CH2)3CH3
+    CH3CHClC2H5
+    CH2ClCH(CH3)2
+    CH3CCl(CH3)2
+    CH3CHC2H5Cl
+    CHCl((CH2)2CH3)H
+    """
+  expected = """
+    Line 1: Cl(CH2)3CH3 is isomer 1.
+    Line 2: CH3CHClC2H5 is isomer 2.
+    Line 3: CH2ClCH(CH3)2 is isomer 3.
+    Line 4: CH3CCl(CH3)2 is isomer 4.
+    Line 5: CH3CHC2H5Cl is a repeat of isomer 2, from line 2.
+    Line 6: CHCl((CH2)2CH3)H is a repeat of isomer 1, from line 1.
+
+    Complete: 4 of 4 isomers of C4H9Cl, with 2 repeats and 0 mistakes.
+
+    """
+  with_tool(() => {
+    expect run_command("check C4H9Cl", input: input)
+      == CommandResult { exit_code: 1, stdout: expected }
+  })
+}
+
 fn counted(count: Int, noun: Str) -> Text { "{count} {noun}{if count == 1 { "" } else { "s" }}" }
 
 // What check has to print, given what draw prints. The models say which isomer each line is.

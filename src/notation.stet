@@ -18,23 +18,36 @@ const link = "(CH2)"
 
 const ethyl = "C2H5"
 
-type Reader { input: scan.Scanner, atoms_read: Int = 0 }
+// A chain can't pass through one of these, so after a carbon it's a branch, even without brackets.
+const halogens: List<Text> = ["F", "Cl", "Br", "I"]
+const end_groups: List<Text> = ["OH", "CH3", ethyl]
+
+type Reader { input: scan.Scanner, is_condensed: Bool, atoms_read: Int = 0 }
 
 pub fn parse_structure(text: Str) -> Molecule {
   plain = with_plain_digits(text).replace(en_dash, "-")
   input = scan.new(plain)
-
-  // Such a number may close a ring or lengthen the chain, and only hydrogens would show that.
-  if number_after_bracket(plain) is some(offset) and not shows_hydrogens(input) {
-    fail input.error_at(offset, "a number after a bracket needs the hydrogens written")
-  }
-
-  first = read_line(input)
+  first = read_atoms(input)
   molecule_of(first) catch atom {
     found = atom.bonds.with_noun("bond", "bonds")
     message = "this {atom.element.symbol} has {found}, but must have {atom.element.bonds}"
     fail input.error_at(atom.offset, message)
   }
+}
+
+// The condensed forms are only for a line that shows its hydrogens, and it takes a reading to tell.
+fn read_atoms(input: scan.Scanner) -> Atom {
+  if input.text.has('H') {
+    first = read_line(input, is_condensed: true)
+    if first.shows_hydrogens() { return first }
+  }
+
+  // Such a number may close a ring or lengthen the chain, and only hydrogens would show that.
+  if number_after_bracket(input.text) is some(offset) {
+    fail input.error_at(offset, "a number after a bracket needs the hydrogens written")
+  }
+
+  read_line(input, is_condensed: false)
 }
 
 fn number_after_bracket(text: Str) -> Size? {
@@ -45,12 +58,8 @@ fn number_after_bracket(text: Str) -> Size? {
   none
 }
 
-fn shows_hydrogens(input: scan.Scanner) -> Bool {
-  input.text.has('H') and read_line(input).shows_hydrogens()
-}
-
-fn read_line(input: scan.Scanner) -> Atom {
-  var reader = Reader { input }
+fn read_line(input: scan.Scanner, is_condensed: Bool) -> Atom {
+  var reader = Reader { input, is_condensed }
   first = reader.read_chain()
   if not reader.input.is_at_end() { fail reader.input.error("this bracket was never opened") }
   first
@@ -61,7 +70,7 @@ fn Reader.read_chain(edit self) -> Atom {
   if @is_at(link) { return @read_links() }
 
   var atom = @read_atom()
-  atom.branches.append(@read_branches())
+  atom.branches.append(@read_branches(atom.element))
   atom
 }
 
@@ -72,7 +81,7 @@ fn Reader.read_links(edit self) -> Atom {
   copies = read_count(edit @input)
   @count_atoms(copies)
 
-  var chain = Atom { offset, element: :carbon, hydrogens: 2, branches: @read_branches() }
+  var chain = Atom { offset, element: :carbon, hydrogens: 2, branches: @read_branches(:carbon) }
   for _ in 1..copies {
     chain = Atom { offset, element: :carbon, hydrogens: 2, branches: [chain] }
   }
@@ -91,9 +100,9 @@ fn Reader.read_atom(edit self) -> Atom {
     return Atom { offset, element: :carbon, hydrogens: 2, branches: [methyl] }
   }
 
-  element = @read_symbol()
-  hydrogens = if @input.eat("H") { read_count(edit @input) } else { 0 }
-  Atom { offset, element, hydrogens, branches: [] }
+  var atom = @read_symbol()
+  if @input.eat("H") { atom.hydrogens = read_count(edit @input) }
+  atom
 }
 
 // The formula that comes next, if it's C2H5, C3H7 or a larger alkyl group's.
@@ -104,7 +113,7 @@ fn Reader.alkyl_ahead(self) -> Text? {
   if carbons >= 2 and @is_at_group(formula) { formula } else { none }
 }
 
-fn Reader.read_symbol(edit self) -> Element {
+fn Reader.read_symbol(edit self) -> Atom {
   match @input.peek() {
     some('=' | '#') => fail @input.error("only single bonds are allowed")
     some('0'..='9') => fail @input.error("a number can't go here, and rings aren't allowed")
@@ -113,13 +122,26 @@ fn Reader.read_symbol(edit self) -> Element {
     else => @count_atoms(1)
   }
 
-  read_element(edit @input)
+  offset = @input.offset()
+  Atom { offset, element: read_element(edit @input), hydrogens: 0, branches: [] }
 }
 
-// Reads the branches in brackets, and then the rest of the chain, which is one more branch.
-fn Reader.read_branches(edit self) -> List<Atom> {
+// Reads an atom's branches, and then the rest of the chain, which is one more branch.
+fn Reader.read_branches(edit self, element: Element) -> List<Atom> {
+  may_drop_brackets = @is_condensed and element is :carbon
   var branches = List<Atom>()
-  while @is_at("(") and not @is_at(link) { branches.append(@read_bracket()) }
+  loop {
+    if @is_at("(") and not @is_at(link) {
+      branches.append(@read_bracket())
+    } else if may_drop_brackets and halogens.any(halogen => @is_at(halogen)) {
+      branches.push(@read_symbol())  // An H after it is the carbon's, as in CH3CHClH.
+    } else if may_drop_brackets and end_groups.any(group => @is_at_group(group)) {
+      branches.push(@read_atom())
+    } else {
+      break
+    }
+  }
+
   if @input.peek() is not none | some(')') { branches.push(@read_branch()) }
   branches
 }

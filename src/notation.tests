@@ -116,11 +116,39 @@ test "no other formula stands for a group" {
   expect standard_text("{formula}OH") == "2: a number can't go here, and rings aren't allowed"
 }
 
+test "a halogen, OH, CH3 or C2H5 in mid-chain is a branch of the carbon before it" {
+  group = each("F", "Cl", "Br", "I", "OH", "CH3", "C2H5")
+  (before, after) = each(
+    ("CH3CH", "CH3"),
+    ("CH3-CH", "-CH3"),
+    ("CH3C", "(CH3)2"),
+    ("CH3C(CH3)", "(CH2)2CH3"),
+    ("CH3CCH3", "C2H5"),
+    ("CH3CH", "H"),
+    ("(CH2)", "CH3"),
+  )
+  expect parse_structure("{before}{group}{after}") == parse_structure("{before}({group}){after}")
+}
+
+test "a branch needs its brackets after a dash, after an oxygen, or without hydrogens" {
+  expect standard_text("CH3-CH-Cl-CH3") == "8: this Cl has 2 bonds, but must have 1"
+  expect standard_text("OCH3CH3") == "2: this C has 5 bonds, but must have 4"
+  expect standard_text(each("CCClC", "CCClCOH")) == "3: this Cl has 2 bonds, but must have 1"
+  expect standard_text("CCOHC") == "3: this O has 3 bonds, but must have 2"
+}
+
+test "a group is a branch only if its whole count matches" {
+  expect standard_text("CH3OH1") == "CO"
+  expect standard_text("CH3CH34") == "4: this C has 35 bonds, but must have 4"
+  expect standard_text("CH3CHCl1CH3") == "8: a number can't go here, and rings aren't allowed"
+}
+
 test "an atom with the wrong number of bonds is refused" {
   expect standard_text("CC(C)(C)(C)C") == "2: this C has 5 bonds, but must have 4"
   expect standard_text("CO(C)C") == "2: this O has 3 bonds, but must have 2"
   expect standard_text("CClC") == "2: this Cl has 2 bonds, but must have 1"
-  expect standard_text("CH3CH3CH3") == "4: this C has 5 bonds, but must have 4"
+  expect standard_text("CH3CH3CH3") == "1: this C has 5 bonds, but must have 4"
+  expect standard_text("CH3-CH3-CH3") == "5: this C has 5 bonds, but must have 4"
   expect standard_text("CH3C(CH3)CH3") == "4: this C has 3 bonds, but must have 4"
   expect standard_text("CH3CH2O") == "7: this O has 1 bond, but must have 2"
   expect standard_text("CH4294967295") == "1: this C has 4,294,967,295 bonds, but must have 4"
@@ -259,6 +287,8 @@ test "a structure with a typing slip is read as the model reads it" {
     "IC(H)2C(H)3",
     "CH3-(CH2)2CH((CH2)F)CH3",
     "C2H5CH(C2H5)OC2H5",
+    "CH3CClCH3CHC2H5CH3",
+    "CH2OH-C(CHCH3H)CH3(CH3)",
   )
   slips = Token.all.map(token => Text(token.text)) + ["", "0", "1", "3", "4", "F", "Br", "I"]
   for at in 0..=text.size {

@@ -3,6 +3,7 @@ import ./model { Graph }
 
 const digits = ascii_set("0123456789")
 const symbols: List<Text> = ["Cl", "Br", "C", "O", "F", "I", "H"]
+const bare_branches: List<Text> = ["F", "Cl", "Br", "I", "OH", "CH3", "C2H5"]
 
 // Returns none if the text isn't a structure, or an atom has the wrong number of bonds. The
 // condensed forms come second, so they can't change what any other line means.
@@ -70,10 +71,16 @@ fn written_atoms(text: Str, is_condensed: Bool) -> Graph? {
     }
 
     is_ethyl = is_condensed and rest.starts_with("C2H5")
+    is_after_carbon = last is some(carbon)
+      and graph.symbols[carbon] == "C"
+      and not (before.ends_with("-") or before.ends_with("("))
+    branch = if is_condensed and is_after_carbon { bare_branch(rest) } else { none }
     (symbol, hydrogens, after) = if is_link {
       ("C", 2, rest[5..])
     } else if is_ethyl {
       ("C", 2, rest[4..])
+    } else if branch is some(halogen) and symbols.has(halogen) {
+      (halogen, 0, rest[halogen.size..])
     } else {
       try cut_atom(rest)
     }
@@ -81,11 +88,20 @@ fn written_atoms(text: Str, is_condensed: Bool) -> Graph? {
     atom = add_with_hydrogens(edit graph, symbol, hydrogens)
     if is_ethyl { graph.add_bond(atom, add_with_hydrogens(edit graph, "C", 3)) }
     if last is some(earlier) { graph.add_bond(earlier, atom) }
-    last = atom
+    if branch is none { last = atom }
     rest = after
   }
 
   if last is none or text.ends_with("-") { none } else { graph }
+}
+
+// The group at the front of the text, if it's one that needs no brackets.
+fn bare_branch(text: Str) -> Str? {
+  for group in bare_branches {
+    if text.strip_prefix(group) is some(after) and after.skip(0, digits) == 0 { return group }
+  }
+
+  none
 }
 
 // Takes a symbol and its hydrogens off the front of the text.
