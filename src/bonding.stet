@@ -5,10 +5,29 @@ import ./group { Group, carbon, hydrogen, oxygen }
 import ./molecule { Molecule }
 
 // An atom as it was written, at `offset` in its text. `hydrogens` counts those right after its
-// symbol. `branches` has the atoms in its brackets, and then the next one in its chain.
+// symbol. `branches` has the other atoms that it's bonded to, apart from any that led to it.
 pub data Atom { offset: Size, element: Element, hydrogens: u32, branches: List<Atom> }
 
 pub data WrongBonds { offset: Size, element: Element, bonds: Int }
+
+pub fn Atom.with_branches(take self, take more: List<Atom>) -> Atom {
+  @branches.append(more)
+  self
+}
+
+// The same atoms and bonds, starting from an atom that lacks a bond, or none if there's no such
+// atom. `behind` is bonded to this atom too, but isn't searched.
+pub fn Atom.seen_from_free_bond(self, behind: [Atom]) -> Atom? {
+  whole = @with_branches(behind)
+  if Int(@hydrogens) + whole.branches.size < @element.bonds { return whole }
+  for at, branch in @branches {
+    var rest = whole
+    _ = rest.branches.remove(at)
+    if branch.seen_from_free_bond([rest]) is some(found) { return found }
+  }
+
+  none
+}
 
 // Hydrogens are filled in only if no carbon has any written. Once one does, a hydrogen that's left
 // out is a mistake, and may stand for a double bond.

@@ -197,6 +197,114 @@ test "check reads branches without their brackets" with scenarios {
   })
 }
 
+test "check knows a condensed formula for a repeat" with scenarios {
+  input = """
+    CCOCC
+    (CH3CH2)2O
+    (C2H5)2O
+    (CH3)(C2H5)CH-OH
+    CH3CH(C2H5)OH
+    HO(CH2)2C2H5
+    CH3CHCH3CH2OH
+    CH3COH(CH3)2
+    ((CH3)2CH)OCH3
+    C2H5CH2OCH3
+    ((CH3)2CH)2O
+    """
+  expected = """
+    Line 1: CCOCC is isomer 7.
+    Line 2: (CH3CH2)2O is a repeat of isomer 7, from line 1.
+    Line 3: (C2H5)2O is a repeat of isomer 7, from line 1.
+    Line 4: (CH3)(C2H5)CH-OH is isomer 2.
+    Line 5: CH3CH(C2H5)OH is a repeat of isomer 2, from line 4.
+    Line 6: HO(CH2)2C2H5 is isomer 1.
+    Line 7: CH3CHCH3CH2OH is isomer 3.
+    Line 8: CH3COH(CH3)2 is isomer 4.
+    Line 9: ((CH3)2CH)OCH3 is isomer 6.
+    Line 10: C2H5CH2OCH3 is isomer 5.
+    Line 11: ((CH3)2CH)2O is a mistake: it's C6H14O, not C4H10O.
+
+    Complete: 7 of 7 isomers of C4H10O, with 3 repeats and 1 mistake.
+
+    """
+  with_tool(() => {
+    expect run_command("check C4H10O", input: input)
+      == CommandResult { exit_code: 1, stdout: expected }
+  })
+}
+
+test "check quotes subscripts and en dashes as they were written" with scenarios {
+  input = """
+    CH₃–(CH₂)₄–CH₃
+    (CH₃)₂CH(CH₂)₂CH₃
+    (C₂H₅)₂CHCH₃
+    (CH₃)₃C–C₂H₅
+    (CH₃)₂CHCH(CH₃)₂
+    (CH₃)₃C–CH–CH₃
+    """
+  expected = """
+    Line 1: CH₃–(CH₂)₄–CH₃ is isomer 1.
+    Line 2: (CH₃)₂CH(CH₂)₂CH₃ is isomer 2.
+    Line 3: (C₂H₅)₂CHCH₃ is isomer 3.
+    Line 4: (CH₃)₃C–C₂H₅ is isomer 4.
+    Line 5: (CH₃)₂CHCH(CH₃)₂ is isomer 5.
+    Line 6: (CH₃)₃C–CH–CH₃ is a mistake: at character 9, this C has 3 bonds, but must have 4.
+
+    Complete: 5 of 5 isomers of C6H14, with 0 repeats and 1 mistake.
+
+    """
+  with_tool(() => {
+    expect run_command("check C₆H₁₄", input: input)
+      == CommandResult { exit_code: 1, stdout: expected }
+  })
+}
+
+test "check says what's wrong with a condensed formula" with scenarios {
+  input = """
+    C4H9OH
+    CH3OC3H7
+    C2H5COCH3
+    (CH3)3CHOH
+    CH3CH2OHCH2CH3
+    HO(CH2)3CH2
+    CCCCO
+    CCC(O)C
+    CC(C)CO
+    CCCOC
+    CC(OC)C
+    CCOCC
+    """
+  expected = """
+    Line 1: C4H9OH is a mistake: at character 1, C4H9 could be more than one group.
+    Line 2: CH3OC3H7 is a mistake: at character 5, C3H7 could be more than one group.
+    Line 3: C2H5COCH3 is a mistake: at character 5, this C has 2 bonds, but must have 4.
+    Line 4: (CH3)3CHOH is a mistake: at character 7, this C has 5 bonds, but must have 4.
+    Line 5: CH3CH2OHCH2CH3 is a mistake: at character 4, this C has 5 bonds, but must have 4.
+    Line 6: HO(CH2)3CH2 is a mistake: at character 9, this C has 3 bonds, but must have 4.
+    Line 7: CCCCO is isomer 1.
+    Line 8: CCC(O)C is isomer 2.
+    Line 9: CC(C)CO is isomer 3.
+    Line 10: CCCOC is isomer 5.
+    Line 11: CC(OC)C is isomer 6.
+    Line 12: CCOCC is isomer 7.
+
+    Missing isomer 4: CC(C)(O)C
+
+            OH
+            |
+        CH3-C---CH3
+            |
+            CH3
+
+    Incomplete: 6 of 7 isomers of C4H10O, with 0 repeats and 6 mistakes.
+
+    """
+  with_tool(() => {
+    expect run_command("check C4H10O", input: input)
+      == CommandResult { exit_code: 1, stdout: expected }
+  })
+}
+
 fn counted(count: Int, noun: Str) -> Text { "{count} {noun}{if count == 1 { "" } else { "s" }}" }
 
 // What check has to print, given what draw prints. The models say which isomer each line is.

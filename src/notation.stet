@@ -60,18 +60,37 @@ fn number_after_bracket(text: Str) -> Size? {
 
 fn read_line(input: scan.Scanner, is_condensed: Bool) -> Atom {
   var reader = Reader { input, is_condensed }
+  hanging = reader.read_opening()
   first = reader.read_chain()
   if not reader.input.is_at_end() { fail reader.input.error("this bracket was never opened") }
-  first
+  first.with_branches(hanging)
+}
+
+// Reads what comes before a line's first atom and hangs from it, such as the (CH3)2 of (CH3)2CHOH.
+fn Reader.read_opening(edit self) -> List<Atom> {
+  var hanging = List<Atom>()
+  if not @is_condensed { return hanging }
+  while @is_at_bracket() { hanging.append(@read_bracket(begins_line: true)) }
+  if not hanging.is_empty() { _ = @input.eat("-") }
+  hanging
+}
+
+// Reads the inside of a bracket that begins a line. Unless just one bond is lacking, the join
+// leaves some atom with the wrong bonds, and that's the mistake that is reported.
+fn Reader.read_hanging_group(edit self) -> Atom {
+  max_depth max_atoms  // These can nest before any atom has been counted.
+
+  hanging = @read_opening()
+  first = @read_chain()
+  first.seen_from_free_bond(hanging) else first.with_branches(hanging)
 }
 
 // Reads an atom and all that follows it, up to a closing bracket or the end.
 fn Reader.read_chain(edit self) -> Atom {
   if @is_at(link) { return @read_links() }
 
-  var atom = @read_atom()
-  atom.branches.append(@read_branches(atom.element))
-  atom
+  atom = @read_atom()
+  atom.with_branches(@read_branches(atom.element))
 }
 
 // Reads (CH2) or a run such as (CH2)3, and all that follows its last carbon.
@@ -131,8 +150,8 @@ fn Reader.read_branches(edit self, element: Element) -> List<Atom> {
   may_drop_brackets = @is_condensed and element is :carbon
   var branches = List<Atom>()
   loop {
-    if @is_at("(") and not @is_at(link) {
-      branches.append(@read_bracket())
+    if @is_at_bracket() {
+      branches.append(@read_bracket(begins_line: false))
     } else if may_drop_brackets and halogens.any(halogen => @is_at(halogen)) {
       branches.push(@read_symbol())  // An H after it is the carbon's, as in CH3CHClH.
     } else if may_drop_brackets and end_groups.any(group => @is_at_group(group)) {
@@ -147,11 +166,16 @@ fn Reader.read_branches(edit self, element: Element) -> List<Atom> {
 }
 
 // Reads a branch such as (CH3), or several that are alike, such as (CH3)2.
-fn Reader.read_bracket(edit self) -> List<Atom> {
+fn Reader.read_bracket(edit self, begins_line: Bool) -> List<Atom> {
   start = @input.offset()
   atoms_before = @atoms_read
   _ = @input.next()
-  branch = @read_branch()
+  branch = if begins_line {
+    @read_hanging_group() catch TooDeep(_) { fail @too_large() }
+  } else {
+    @read_branch()
+  }
+
   if not @input.eat(")") { fail @input.error_at(start, "this bracket is never closed") }
 
   copies = read_count(edit @input)
@@ -166,6 +190,8 @@ fn Reader.read_branch(edit self) -> Atom {
 
 fn Reader.is_at(self, text: Str) -> Bool { @input.rest.starts_with(text) }
 
+fn Reader.is_at_bracket(self) -> Bool { @is_at("(") and not @is_at(link) }
+
 // A further digit would make it something else, such as C2H51.
 fn Reader.is_at_group(self, group: Str) -> Bool {
   @is_at(group) and @input.rest.get(group.size) is not some('0'..='9')
@@ -173,9 +199,11 @@ fn Reader.is_at_group(self, group: Str) -> Bool {
 
 fn Reader.count_atoms(edit self, count: Int) {
   @atoms_read += count
-  if @atoms_read > max_atoms {
-    fail @input.error("this is larger than any formula that's allowed")
-  }
+  if @atoms_read > max_atoms { fail @too_large() }
+}
+
+fn Reader.too_large(self) -> scan.ParseError {
+  @input.error("this is larger than any formula that's allowed")
 }
 
 // Writes a molecule without its hydrogens. Each atom's first branch continues the chain.

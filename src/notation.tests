@@ -143,6 +143,35 @@ test "a group is a branch only if its whole count matches" {
   expect standard_text("CH3CHCl1CH3") == "8: a number can't go here, and rings aren't allowed"
 }
 
+test "brackets that begin a line hang from the first atom after them" {
+  expect standard_text(each("(CH3)3COH", "(CH3)3-C-OH", "(CH3)(OH)C(CH3)2")) == "CC(C)(O)C"
+  expect standard_text("(CH3)(C2H5)CH-OH") == "CCC(O)C"
+  expect standard_text(each("(CH3)(CH2)2CH3", "(CH3)-(CH2)2-CH3", "(C2H5)C2H5")) == "CCCC"
+  expect standard_text(each("(C)CO", "(C)(C)COH", "(OH)CC"))
+    == "1: expected an element, such as C, O or Cl"
+}
+
+test "such a bracket joins by its one atom that lacks a bond" {
+  expect standard_text(each("(CH3CH2)2O", "(CH2CH3)2O", "(CH3CH2O)C2H5", "(H(CH2)2)2O")) == "CCOCC"
+  isopropyl_ether = each("((CH3)2CH)2O", "(CH3CHCH3)2O", "(CH3CH(O)CH3)CH(CH3)2")
+  expect standard_text(isopropyl_ether) == standard_text("CC(C)OC(C)C")
+}
+
+test "such a bracket is a mistake unless just one bond is lacking" {
+  expect standard_text("(CH3CH3)OH") == "2: this C has 5 bonds, but must have 4"
+  expect standard_text("(CH2CH2)O") == "5: this C has 3 bonds, but must have 4"
+  expect standard_text("(CH3CH)O") == "5: this C has 3 bonds, but must have 4"
+  expect standard_text("(CH3)2CO") == "8: this O has 1 bond, but must have 2"
+
+  // The outer bracket can't join by a bond that the inner one has left over.
+  expect standard_text("((CH2CH2)CH3)OH") == "6: this C has 3 bonds, but must have 4"
+}
+
+test "a later bracket joins by its first atom" {
+  expect standard_text("CH3CH(CH3CH2)OH") == "10: this C has 3 bonds, but must have 4"
+  expect standard_text("CH3CH((CH3)2CH)OH") == "7: expected an element, such as C, O or Cl"
+}
+
 test "an atom with the wrong number of bonds is refused" {
   expect standard_text("CC(C)(C)(C)C") == "2: this C has 5 bonds, but must have 4"
   expect standard_text("CO(C)C") == "2: this O has 3 bonds, but must have 2"
@@ -176,6 +205,9 @@ test "a huge structure is refused" {
     "C(CH3)4000000000",
     "CH3(CH2)4000000000CH3",
     "(CH2)".repeat(100_000),
+    "(".repeat(100_000) + "CH3",
+    "(CH3)".repeat(100_000),
+    "(".repeat(30) + "CH3" + ")3C".repeat(30),
     "C2H5".repeat(100_000),
     "C(".repeat(30) + "CH3" + ")3".repeat(30),
   )
@@ -197,7 +229,10 @@ fn expect_model_agrees(text: Str) {
 }
 
 // Each _ stands for the hydrogens of the atom before it.
-const skeletons: List<Text> = ["C_", "C_C_", "C_O_", "O_C_C_", "C_O_C_", "C_(I_)C_", "C_(C_)2C_"]
+const skeletons: List<Text> = [
+  "C_", "C_C_", "C_O_", "O_C_C_", "C_O_C_", "C_(I_)C_", "C_(C_)2C_",
+  "(C_)2C_O_", "(C_C_)2O_", "((C_C_)C_)O_", "C_Cl_C_", "C_C_O_C_",
+]
 
 test "a structure with any numbers of hydrogens is read only if they fill its bonds" {
   var texts: List<Text> = [""]
@@ -225,6 +260,7 @@ test "a number after a bracket needs a hydrogen on a carbon" {
   expect standard_text(each("C(C)4", "C(C)2C", "C(C)1CC(C)1", "C(C)2OH", "C(C)5", "C(C)4000000000"))
     == "5: {refusal}"
   expect standard_text(each("C(C(C)2)2", "CCO(H)1")) == "7: {refusal}"
+  expect standard_text(each("(C)2CO", "(C)2COH")) == "4: {refusal}"
   expect standard_text("C(H)4") == "C"
 }
 
@@ -287,6 +323,9 @@ test "a structure with a typing slip is read as the model reads it" {
     "IC(H)2C(H)3",
     "CH3-(CH2)2CH((CH2)F)CH3",
     "C2H5CH(C2H5)OC2H5",
+    "((CH3)2CH)(CH3CHCH3)CH-OH",
+    "(CH3CH(O)CH3)-(CH2)2H",
+    "((CH3CH2)CH2)2O",
     "CH3CClCH3CHC2H5CH3",
     "CH2OH-C(CHCH3H)CH3(CH3)",
   )

@@ -55,17 +55,38 @@ fn without_repeats(text: Str) -> Text? {
   if openings.is_empty() { done } else { none }
 }
 
+// An open bracket is a branch of an atom, or else begins a line. That kind has the number of its
+// first atom, and the atoms that the brackets before it will join by.
+type Fork = branch(Int) | opening(Int, List<Int>)
+
 // Every atom that's written, even the hydrogens. The brackets have to be balanced.
 fn written_atoms(text: Str, is_condensed: Bool) -> Graph? {
-  var graph = Graph {}, last: Int? = none, forks = List<Int?>(), rest = text
+  var graph = Graph {}, last: Int? = none, forks = List<Fork>(), rest = text
+  var waiting = List<Int>()  // These are joined to the next atom.
   while not rest.is_empty() {
     before = text[..text.size - rest.size]
     is_link = is_condensed and rest.starts_with("(CH2)")
     if rest[0] is '(' | ')' | '-' and not is_link {
-      if before.ends_with("-") or last is none { return none }
-      if rest[0] != '-' and before.ends_with("(") { return none }
-      if rest[0] == '(' { forks.push(last) }
-      if rest[0] == ')' { last = try forks.pop() }
+      if before.ends_with("-") { return none }
+      if rest[0] == '-' {
+        if last is none and waiting.is_empty() { return none }
+      } else if rest[0] == ')' {
+        if before.ends_with("(") or last is none { return none }
+        match try forks.pop() {
+          :branch(atom) => last = atom
+          :opening(start, earlier) => {
+            waiting = earlier + [try only_free_bond(graph, start)]
+            last = none
+          }
+        }
+      } else if last is some(atom) {
+        if before.ends_with("(") { return none }
+        forks.push(:branch(atom))
+      } else {
+        if not is_condensed { return none }
+        forks.push(:opening(graph.symbols.size, replace(edit waiting, [])))
+      }
+
       rest = rest[1..]
       continue
     }
@@ -88,11 +109,18 @@ fn written_atoms(text: Str, is_condensed: Bool) -> Graph? {
     atom = add_with_hydrogens(edit graph, symbol, hydrogens)
     if is_ethyl { graph.add_bond(atom, add_with_hydrogens(edit graph, "C", 3)) }
     if last is some(earlier) { graph.add_bond(earlier, atom) }
+    for earlier in replace(edit waiting, []) { graph.add_bond(earlier, atom) }
     if branch is none { last = atom }
     rest = after
   }
 
   if last is none or text.ends_with("-") { none } else { graph }
+}
+
+// The atom from `start` on that lacks a bond, if just one bond is lacking.
+fn only_free_bond(graph: Graph, start: Int) -> Int? {
+  [atom] = graph.atoms()[start..].filter(atom => graph.hydrogens(atom) != 0) else return none
+  if graph.hydrogens(atom) == 1 { atom } else { none }
 }
 
 // The group at the front of the text, if it's one that needs no brackets.
