@@ -47,8 +47,8 @@ space begins a note.
 - Write a chain of atoms, starting from any atom. Put each branch in round brackets, after the atom
   that it hangs from: `CC(C)CO`. A halogen in mid-chain is a branch too: `CC(Cl)C`.
 - Leave the hydrogens out, or write them after their atoms to have them checked as well:
-  `CH3CH(CH3)CH2OH`, or `CH3-CH3` and not `H3C-CH3`. Once a hydrogen is written on any carbon, even
-  as `C(H)` or `HC`, none may be left out.
+  `CH3CH(CH3)CH2OH`. Once a hydrogen is written on any carbon, even as `C(H)` or `HC`, none may be
+  left out.
 - A number after a bracket means that many branches on the same atom: `CH3C(CH3)2CH3`. It needs
   the hydrogens written, so `C(C)4` is a mistake.
 - A bond may be written as a dash or an en dash. The subscripts ₀ to ₉ are digits, here and in a
@@ -62,6 +62,8 @@ A line that shows every hydrogen may also use these forms, alone or together.
   `(CH3)3COH`, `(CH3)(C2H5)CH-OH`. Each has to lack just one bond, and joins by the atom that lacks
   it: `(CH3CH2)2O`. Its inside may begin as a line may: `((CH3)2CH)2O`. A later bracket always joins
   by its first atom, so write `CH3CH(CH2CH3)OH` and not `CH3CH(CH3CH2)OH`.
+- A line may begin with its first carbon's hydrogens: `H3C-CH3`, `(H3C)2CHOH`. Anywhere else they go
+  after their atom, so `(CH3)2HC-OH` is a mistake.
 - `C2H5` is an ethyl group, joined by its CH2: `C2H5OC2H5`. `C3H7`, `C4H9` and larger groups don't
   say which shape is meant, so each is a mistake.
 - A halogen, `OH`, `CH3` or `C2H5` in mid-chain is a branch of the carbon before it, as if in

@@ -305,6 +305,33 @@ test "check says what's wrong with a condensed formula" with scenarios {
   })
 }
 
+test "check passes a set that's copied from a textbook" with scenarios {
+  input = """
+    CH3(CH2)3OH
+    CH3CHOHCH2CH3
+    (CH3)2CHCH2OH
+    (CH3)3COH
+    H3C-O-(CH2)2-CH3
+    (H3C)2CHOCH3
+    C2H5OC2H5
+    """
+  expected = """
+    Line 1: CH3(CH2)3OH is isomer 1.
+    Line 2: CH3CHOHCH2CH3 is isomer 2.
+    Line 3: (CH3)2CHCH2OH is isomer 3.
+    Line 4: (CH3)3COH is isomer 4.
+    Line 5: H3C-O-(CH2)2-CH3 is isomer 5.
+    Line 6: (H3C)2CHOCH3 is isomer 6.
+    Line 7: C2H5OC2H5 is isomer 7.
+
+    Complete: 7 of 7 isomers of C4H10O, with 0 repeats and 0 mistakes.
+
+    """
+  with_tool(() => {
+    expect run_command("check C4H10O", input: input) == CommandResult { stdout: expected }
+  })
+}
+
 fn counted(count: Int, noun: Str) -> Text { "{count} {noun}{if count == 1 { "" } else { "s" }}" }
 
 // What check has to print, given what draw prints. The models say which isomer each line is.

@@ -66,13 +66,31 @@ fn read_line(input: scan.Scanner, is_condensed: Bool) -> Atom {
   first.with_branches(hanging)
 }
 
-// Reads what comes before a line's first atom and hangs from it, such as the (CH3)2 of (CH3)2CHOH.
+// Reads what comes before a line's first atom and hangs from it, as in (CH3)2CHOH or H3C-CH3.
 fn Reader.read_opening(edit self) -> List<Atom> {
+  if not @is_condensed { return [] }
+  if @is_at_hydrogens_of_carbon() { return @read_hydrogens() }
+
   var hanging = List<Atom>()
-  if not @is_condensed { return hanging }
   while @is_at_bracket() { hanging.append(@read_bracket(begins_line: true)) }
   if not hanging.is_empty() { _ = @input.eat("-") }
   hanging
+}
+
+// A lone H, as in HC, needs no rule: it's the first atom of an ordinary chain.
+fn Reader.is_at_hydrogens_of_carbon(self) -> Bool {
+  var ahead = @input
+  ahead.eat("H")
+    and not ahead.eat_while(digits).is_empty()
+    and ahead.eat("C")
+    and not ahead.eat("l")
+}
+
+fn Reader.read_hydrogens(edit self) -> List<Atom> {
+  atom = @read_symbol()
+  copies = read_count(edit @input)
+  @count_atoms(copies - 1)
+  List.filled(copies, atom)
 }
 
 // Reads the inside of a bracket that begins a line. Unless just one bond is lacking, the join

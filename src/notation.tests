@@ -172,6 +172,20 @@ test "a later bracket joins by its first atom" {
   expect standard_text("CH3CH((CH3)2CH)OH") == "7: expected an element, such as C, O or Cl"
 }
 
+test "a line may begin with its first carbon's hydrogens" {
+  expect standard_text(each("H3C-CH3", "H3CCH3", "H2CH-CH3", "(H3C)CH3")) == "CC"
+  expect standard_text(each("(H3C)2CHOH", "HCOH(CH3)2", "H3CCHOHCH3")) == "CC(O)C"
+  expect standard_text("H4C") == "C"
+  expect standard_text("H2C-CH3") == "3: this C has 3 bonds, but must have 4"
+}
+
+test "no other atom's hydrogens may come before it" {
+  refusal = "a number can't go here, and rings aren't allowed"
+  expect standard_text(each("H2O", "H1Cl", "H3-C-CH3")) == "2: {refusal}"
+  expect standard_text(each("CH3-H2C-OH", "CH3(H3C)")) == "6: {refusal}"
+  expect standard_text("(CH3)H2COH") == "7: {refusal}"
+}
+
 test "an atom with the wrong number of bonds is refused" {
   expect standard_text("CC(C)(C)(C)C") == "2: this C has 5 bonds, but must have 4"
   expect standard_text("CO(C)C") == "2: this O has 3 bonds, but must have 2"
@@ -207,6 +221,7 @@ test "a huge structure is refused" {
     "(CH2)".repeat(100_000),
     "(".repeat(100_000) + "CH3",
     "(CH3)".repeat(100_000),
+    "H4294967295CH4294967295",
     "(".repeat(30) + "CH3" + ")3C".repeat(30),
     "C2H5".repeat(100_000),
     "C(".repeat(30) + "CH3" + ")3".repeat(30),
@@ -228,10 +243,10 @@ fn expect_model_agrees(text: Str) {
   expect standard_text(with_subscripts(text).replace("-", "–")) == standard_text(text)
 }
 
-// Each _ stands for the hydrogens of the atom before it.
+// Each _ stands for some hydrogens, or none.
 const skeletons: List<Text> = [
   "C_", "C_C_", "C_O_", "O_C_C_", "C_O_C_", "C_(I_)C_", "C_(C_)2C_",
-  "(C_)2C_O_", "(C_C_)2O_", "((C_C_)C_)O_", "C_Cl_C_", "C_C_O_C_",
+  "(C_)2C_O_", "(C_C_)2O_", "((C_C_)C_)O_", "C_Cl_C_", "C_C_O_C_", "_C_C_", "(_C)2_C_",
 ]
 
 test "a structure with any numbers of hydrogens is read only if they fill its bonds" {
@@ -326,6 +341,8 @@ test "a structure with a typing slip is read as the model reads it" {
     "((CH3)2CH)(CH3CHCH3)CH-OH",
     "(CH3CH(O)CH3)-(CH2)2H",
     "((CH3CH2)CH2)2O",
+    "H3C-CHClCH3",
+    "(H3C)(H2CCH3)(HC(CH3)2)COH",
     "CH3CClCH3CHC2H5CH3",
     "CH2OH-C(CHCH3H)CH3(CH3)",
   )

@@ -91,6 +91,14 @@ fn written_atoms(text: Str, is_condensed: Bool) -> Graph? {
       continue
     }
 
+    if is_condensed and last is none and waiting.is_empty() and rest.starts_with("H") {
+      (count, after) = try cut_count(rest[1..])
+      if count <= 4 and after.starts_with("C") and not after.starts_with("Cl") {
+        waiting = List.filled_by(count, _ => graph.add_atom("H"))
+        rest = after
+      }
+    }
+
     is_ethyl = is_condensed and rest.starts_with("C2H5")
     is_after_carbon = last is some(carbon)
       and graph.symbols[carbon] == "C"
