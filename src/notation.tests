@@ -1,9 +1,11 @@
+import sim
 import ./catalog { Catalog }
 import ./formula { parse_formula }
 import /test/model {
   Graph, all_graphs, formula_of, graph_of, other_atoms, symbols_of, with_subscripts,
 }
 import /test/structure_model { read_structure }
+import /test/textbook { condensed_text }
 
 fn standard_text(text: Str) -> Text {
   molecule = parse_structure(text) catch e { return "{e.column}: {e.message}" }
@@ -47,6 +49,18 @@ test "a molecule gets one number, from every atom and with its branches in every
       for text in spellings(graph, atom, none, shows_hydrogens) {
         expect catalog.number_of(parse_structure(text)) == expected
       }
+    }
+  }
+}
+
+test "a molecule gets one number, however it's condensed" {
+  (carbons, other) = (each(1..=6), each(other_atoms))
+  catalog = Catalog(parse_formula(formula_of(carbons, other)))
+  for number in 1..=catalog.count() {
+    graph = graph_of(catalog.isomer(number))
+    for seed in u64(0)..100 {
+      text = condensed_text(graph, seed)
+      expect (text, catalog.number_of(parse_structure(text))) == (text, number)
     }
   }
 }
@@ -346,6 +360,16 @@ test "a structure with a typing slip is read as the model reads it" {
     "CH3CClCH3CHC2H5CH3",
     "CH2OH-C(CHCH3H)CH3(CH3)",
   )
+  expect_model_agrees_on_slips(text)
+}
+
+test "a condensed formula with a typing slip is read as the model reads it" (seed: u64) {
+  catalog = Catalog(parse_formula(sim.one_of(["C5H12", "C5H12O", "C4H9Cl"])))
+  isomer = catalog.isomer(1 + Sim.below(catalog.count()))
+  expect_model_agrees_on_slips(condensed_text(graph_of(isomer), seed))
+}
+
+fn expect_model_agrees_on_slips(text: Str) {
   slips = Token.all.map(token => Text(token.text)) + ["", "0", "1", "3", "4", "F", "Br", "I"]
   for at in 0..=text.size {
     for typed in slips {
