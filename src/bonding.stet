@@ -18,6 +18,16 @@ pub fn Atom.with_branches(take self, take more: List<Atom>) -> Atom {
 // The same atoms and bonds, starting from an atom that lacks a bond, or none if there's no such
 // atom. `behind` is bonded to this atom too, but isn't searched.
 pub fn Atom.seen_from_free_bond(self, behind: [Atom]) -> Atom? {
+  // No atom is lost or made up, and the new first atom does have a bond to spare.
+  claim if result is some(first) {
+    every element: Element {
+      written_atoms(first, element)
+        == written_atoms(self, element) + behind.sum(other => written_atoms(other, element))
+    }
+  }
+
+  claim if result is some(first) { first.hydrogens + first.branches.size < valence(first.element) }
+
   whole = @with_branches(behind)
   if Int(@hydrogens) + whole.branches.size < @element.bonds { return whole }
   for at, branch in @branches {
