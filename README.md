@@ -55,7 +55,9 @@ space begins a note.
   formula: `CH₃–CH₂–OH`.
 
 ### Condensed formulas
-A line that shows every hydrogen may also use these forms, alone or together.
+A line that shows every hydrogen may also use these five forms, alone or together. Without the
+hydrogens they're mistakes, as `(C)2CO`, `CCClC` and `C2H5CO` are. So is a double bond or a ring, as
+in `(CH3)2CO` or `(CH2)4O`.
 
 - `(CH2)` is always a link of the chain, and its number repeats it: `CH3(CH2)2CH3` is butane.
 - Any other brackets that begin a line hang from the first atom after them, with or without a dash:
@@ -79,6 +81,8 @@ These hold for every formula and molecule that the program can hold, in runs tha
   refused just when an atom has too many bonds, or has too few and some carbon shows a hydrogen.
   Otherwise the molecule has those atoms, joined as they were written. Only hydrogens are ever
   added, and none if a carbon shows one.
+- **A bracket that begins a line.** Turning it round, to join by an atom that lacks a bond, neither
+  loses nor adds an atom. That it keeps its shape is only tested.
 - **Numbers.** Two molecules of the formula get the same number if, and only if, one is the other
   seen from a different end or with its branches in another order. src/sameness.stet defines that.
 - **The count.** Every molecule of the formula has a number from 1 to the count, every such number
@@ -108,6 +112,13 @@ The tests compare the program with the models in test/, which share none of its 
   on small ones with 0 to 5 hydrogens on each atom. Every molecule of up to 6 carbons, with oxygen,
   any halogen or neither, is written from every atom with its branches in every order, and has to
   get the model's number.
+- **Rings.** Every structure of up to 5 carbons, with O, Cl or neither and no hydrogens, has to be
+  refused once a number, or a ring's pair of numbers, is put anywhere in it.
+- **Condensed formulas.** Each molecule of up to 6 carbons is condensed at random 100 times, and each
+  isomer of C16H34O once, and has to keep its number. With a typing slip, a condensed formula has to
+  be read as the model reads it. The model only tries the condensed forms on a line that it can't
+  read without them, so they mustn't change what another line means. Subscripts and en dashes have
+  to give the same molecule, or the same mistake at the same character.
 - **Formulas.** Of those with up to 17 carbons, 37 hydrogens and two other elements, just the
   allowed ones have to be accepted.
 - **Finding the structures in a set.** No proof says that every line is read. Generated sets have to

@@ -26,7 +26,9 @@ pub fn Atom.seen_from_free_bond(self, behind: [Atom]) -> Atom? {
     }
   }
 
-  claim if result is some(first) { first.hydrogens + first.branches.size < valence(first.element) }
+  claim if result is some(first) {
+    first.hydrogens + first.branches.size < valence(first.element)
+  }
 
   whole = @with_branches(behind)
   if Int(@hydrogens) + whole.branches.size < @element.bonds { return whole }

@@ -1,5 +1,5 @@
 // Bracket notation: a chain of atoms, with each branch in brackets after the atom that it hangs
-// from, as in CC(C)CO or CH3CH(CH3)CH2OH.
+// from, as in CC(C)CO or CH3CH(CH3)CH2OH. README.md gives the condensed forms, such as (CH3)2CHOH.
 import scan
 import ./bonding { Atom, molecule_of }
 import ./element { Element, digits, read_count, read_element, with_plain_digits }
