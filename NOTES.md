@@ -2,8 +2,8 @@
 
 ## Open questions about the spec
 - **Should other textbook forms be read?** Just the five in README.md are. So `(CH3)2HC-OH`,
-  `ClH2C-CH3` and `H5C2OH` are mistakes, since hydrogens go before a carbon only where a line begins.
-  So is `CH3CHOCH3CH3`, since `OCH3` isn't one of the groups that may drop their brackets.
+  `ClH2C-CH3` and `H5C2OH` are mistakes, since hydrogens go before a carbon only where a line
+  begins. So is `CH3CHOCH3CH3`, since `OCH3` isn't one of the groups that may drop their brackets.
 
 ## Rules that must always hold
 1. Every atom has exactly its proper number of bonds.
@@ -38,9 +38,10 @@
 - Branches go in round brackets.
 - Partly written hydrogens are refused. `CH2CH2` and `C(H)2C(H)2` are ethene, and filling them in
   would pass them off as ethane. So `CC(H)(Cl)C` is refused too, while `CCOH` is read.
-- Where no carbon shows a hydrogen, a number after a bracket is a mistake, reported at the first such
-  number, and no condensed form is read.
+- Where no carbon shows a hydrogen, a number after a bracket is a mistake, reported at the first
+  such number, and no condensed form is read.
 - `C3H7` and the larger alkyl groups are mistakes, reported at their C and named in plain digits.
-- An atom with the wrong bonds is reported at its symbol. If there are several, any one may be named.
-  A bracket that begins a line and lacks no bond is reported as one bond too many on its first atom.
+- An atom with the wrong bonds is reported at its symbol. If there are several, any one may be
+  named. A bracket that begins a line and lacks no bond is reported as one bond too many on its
+  first atom.
 - The report quotes a structure as it was written, and a mistake's position counts its characters.

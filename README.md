@@ -114,11 +114,11 @@ The tests compare the program with the models in test/, which share none of its 
   get the model's number.
 - **Rings.** Every structure of up to 5 carbons, with O, Cl or neither and no hydrogens, has to be
   refused once a number, or a ring's pair of numbers, is put anywhere in it.
-- **Condensed formulas.** Each molecule of up to 6 carbons is condensed at random 100 times, and each
-  isomer of C16H34O once, and has to keep its number. With a typing slip, a condensed formula has to
-  be read as the model reads it. The model only tries the condensed forms on a line that it can't
-  read without them, so they mustn't change what another line means. Subscripts and en dashes have
-  to give the same molecule, or the same mistake at the same character.
+- **Condensed formulas.** Each molecule of up to 6 carbons is condensed at random 100 times, and
+  each isomer of C16H34O once, and has to keep its number. With a typing slip, a condensed formula
+  has to be read as the model reads it. The model only tries the condensed forms on a line that it
+  can't read without them, so they mustn't change what another line means. Subscripts and en dashes
+  have to give the same molecule, or the same mistake at the same character.
 - **Formulas.** Of those with up to 17 carbons, 37 hydrogens and two other elements, just the
   allowed ones have to be accepted.
 - **Finding the structures in a set.** No proof says that every line is read. Generated sets have to
