@@ -1,9 +1,9 @@
 # Notes
 
 ## Open questions about the spec
-- **Should other textbook forms be read?** Just the five in README.md are. So `(CH3)2HC-OH`,
-  `ClH2C-CH3` and `H5C2OH` are mistakes, since hydrogens go before a carbon only where a line
-  begins. So is `CH3CHOCH3CH3`, since `OCH3` isn't one of the groups that may drop their brackets.
+- **Should a caption that only looks like the name be right?** The ticket lets off case, en dashes
+  and the shape of brackets, and nothing else. So a non-breaking hyphen, or a soft hyphen inside a
+  word, makes a caption wrong, though the report's two names then look alike.
 
 ## Rules that must always hold
 1. Every atom has exactly its proper number of bonds.
@@ -16,6 +16,9 @@
 8. A structure is read with the atoms that I wrote. Only hydrogens are ever filled in, and none once
    a carbon shows one.
 9. A ring or a double bond is never passed as a chain.
+10. A name describes the very molecule that it's given to, so no two isomers share one.
+11. A molecule gets the same name however I write it, from every command.
+12. A caption never changes which isomer a structure is, or whether my set is complete.
 
 ## Other rules that a user would notice
 - A formula has 16 carbons at most. Each further one would multiply the isomers by 2.6, so a larger
@@ -29,13 +32,15 @@
 - A formula needs a carbon, so H2O and HCl are refused.
 - A line of a set ends at LF, CR LF, CR, a vertical tab, U+0085, U+2028 or U+2029, and so does its
   note.
-- Spaces of any kind and invisible marks, such as a byte-order mark, are ignored around a structure.
-  Inside one, they're a mistake.
+- Spaces of any kind and invisible marks, such as a byte-order mark, are ignored around a structure,
+  in a set or after `name`. Inside one, they're a mistake.
 - A line that can't be read, or has another formula, is a mistake. It stands for no isomer, and the
   rest of the set is still checked.
-- A set with every isomer is "Complete". If it also has a repeat or a mistake, the verdict names
-  those too, and the exit code is 1.
+- A set with every isomer is "Complete". If it also has a repeat, a mistake or a wrong caption, the
+  verdict names those too, and the exit code is 1.
 - Branches go in round brackets.
+- Just the five condensed forms in README.md are read. So `(CH3)2HC-OH`, `ClH2C-CH3`, `H5C2OH` and
+  `CH3CHOCH3CH3` are mistakes.
 - Partly written hydrogens are refused. `CH2CH2` and `C(H)2C(H)2` are ethene, and filling them in
   would pass them off as ethane. So `CC(H)(Cl)C` is refused too, while `CCOH` is read.
 - Where no carbon shows a hydrogen, a number after a bracket is a mistake, reported at the first
@@ -45,3 +50,9 @@
   named. A bracket that begins a line and lacks no bond is reported as one bond too many on its
   first atom.
 - The report quotes a structure as it was written, and a mistake's position counts its characters.
+- Alphabetical order compares locants as numbers, in the order written, so 2 comes before 10.
+- `name` reports every structure that it can't name, each on a line. Notes and captions belong to
+  sets, so there they're mistakes.
+- A line with nothing before its colon is a mistake, and is quoted whole.
+- A `#` that touches a colon or a caption is part of the caption, since a note follows a space.
+- Only a locant that's in the name may go before the stem, so `1-ethanol` is a wrong caption.
