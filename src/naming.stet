@@ -1,0 +1,124 @@
+// IUPAC names, in the style that README.md gives.
+import ./chains { chains_from, is_hydroxyl, parent_chains }
+import ./group { Group, hydrogen }
+import ./molecule { Molecule }
+
+// For chains of 1 to 16 carbons.
+const stems: List<Text> = [
+  "meth", "eth", "prop", "but", "pent", "hex", "hept", "oct", "non", "dec", "undec", "dodec",
+  "tridec", "tetradec", "pentadec", "hexadec",
+]
+
+// A chain's name ends in one of these.
+type Role = parent | alkyl | alkoxy
+
+// The name has its brackets, if it needs any.
+data Branch { locant: Int, name: Text }
+
+// `hydroxyl` is the locant of the OH. The branches are in the order that they're cited.
+data Chain { role: Role, carbons: Int, hydroxyl: Int?, branches: List<Branch> }
+
+// The molecule has to have a formula that's allowed.
+pub fn name_of(molecule: Molecule) -> Text {
+  preferred(parent_chains(molecule.standard()), :parent).name()
+}
+
+// Chooses among chains of one length.
+fn preferred(groups: [Group], role: Role) -> Chain {
+  chains = groups.map(group => Chain(group, role))
+  best = chains.map(chain => chain.rank()).min()
+  chains.filter(chain => chain.rank() == best).min_by(chain => alphabetical(chain.name()))
+    else panic("every carbon is in some chain")
+}
+
+// The lowest is preferred: by the OH, the most branches, their locants sorted, and then as cited.
+fn Chain.rank(self) -> (Int, Int, List<Int>, List<Int>) {
+  cited = @branches.map(branch => branch.locant)
+  (@hydroxyl else 0, -cited.size, cited.sorted(), cited)
+}
+
+// Names are ordered by their letters alone, and then by their locants.
+fn alphabetical(name: Str) -> (List<u8>, List<Int>) {
+  locants = name.split_in(ascii_set_where(c => not c.is_digit())).filter_map(word => word.to_int())
+  (name.bytes.filter(byte => byte.is_letter()), locants)
+}
+
+fn Chain.new(group: Group, role: Role) -> Chain {
+  var chain = Chain { role, carbons: 0, hydroxyl: none, branches: [] }, rest = group
+  while rest is :carbon(on) {
+    chain.carbons += 1
+    chain.attach(on.second)
+    chain.attach(on.third)
+    rest = on.first
+  }
+
+  chain.attach(rest)
+  chain.branches.sort_by(branch => (alphabetical(branch.name), branch.locant))
+  chain
+}
+
+// Puts a group on the last carbon so far.
+fn Chain.attach(edit self, group: Group) {
+  if is_hydroxyl(group) {
+    @hydroxyl = @carbons
+  } else if group != hydrogen {
+    @branches.push(Branch { locant: @carbons, name: branch_name(group) })
+  }
+}
+
+fn branch_name(group: Group) -> Text {
+  chain = match group {
+    :end(:fluorine) => return "fluoro"
+    :end(:chlorine) => return "chloro"
+    :end(:bromine) => return "bromo"
+    :end(:iodine) => return "iodo"
+    :end(_) => panic("a hydrogen isn't a branch")
+    :oxygen(next) => preferred(chains_from(next.value), :alkoxy)
+    :carbon(_) => preferred(chains_from(group), :alkyl)
+  }
+
+  if chain.branches.is_empty() { chain.name() } else { in_brackets(chain.name()) }
+}
+
+fn in_brackets(name: Str) -> Text {
+  if name.has('[') { "\{{name}}" } else if name.has('(') { "[{name}]" } else { "({name})" }
+}
+
+fn Chain.name(self) -> Text {
+  ending = match (@role, @hydroxyl) {
+    (:alkyl, _) => "yl"
+    (:alkoxy, _) => "oxy"
+    (:parent, none) => "ane"
+    (:parent, some(locant)) => if @shows_locants() { "an-{locant}-ol" } else { "anol" }
+  }
+
+  "{@cited_branches()}{stems[@carbons - 1]}{ending}"
+}
+
+fn Chain.shows_locants(self) -> Bool {
+  @carbons > if @role is :parent { 2 } else { 1 }
+}
+
+// The part of the name before the stem, such as 3-ethyl-2,4-dimethyl.
+fn Chain.cited_branches(self) -> Text {
+  citations = @branches.chunks_by(branch => branch.name).map(alike => {
+    names = multiplied(alike[0].name, alike.size)
+    locants = alike.map(branch => "{branch.locant}").join(",")
+    if @shows_locants() { "{locants}-{names}" } else { names }
+  })
+
+  citations.join("-")
+}
+
+fn multiplied(name: Str, count: Int) -> Text {
+  is_bracketed = not name[0].is_letter()
+  match count {
+    1 => name
+    2 => if is_bracketed { "bis{name}" } else { "di{name}" }
+    3 => if is_bracketed { "tris{name}" } else { "tri{name}" }
+    else => {
+      multiplier = if count == 4 { "tetra" } else { "{stems[count - 1]}a" }
+      if is_bracketed { "{multiplier}kis{name}" } else { "{multiplier}{name}" }
+    }
+  }
+}
