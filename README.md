@@ -1,8 +1,8 @@
 # Every Isomer Once
 
-`isomers` counts and draws the ring-free molecules of a formula, and checks a set of structures for
-repeats and omissions. A formula has 1 to 16 carbons, hydrogen, and at most one O, F, Cl, Br or I.
-All bonds are single, and three-dimensional arrangement is ignored.
+`isomers` counts, draws and names the ring-free molecules of a formula, and checks a set of
+structures for repeats and omissions. A formula has 1 to 16 carbons, hydrogen, and at most one O, F,
+Cl, Br or I. All bonds are single, and three-dimensional arrangement is ignored.
 
 Build it with `stet release -o out/isomers`.
 
@@ -71,6 +71,42 @@ in `(CH3)2CO` or `(CH2)4O`.
 - A halogen, `OH`, `CH3` or `C2H5` in mid-chain is a branch of the carbon before it, as if in
   brackets: `CH3CHClCH3`, `CH3CCl(CH3)2`. Any other branch needs its brackets. A dash is a bond, so
   `CH3-CH-Cl-CH3` is a mistake.
+
+## Names
+    $ out/isomers name 'CC(C)C(O)C' CH3OC2H5
+    3-methylbutan-2-ol
+    methoxyethane
+
+If any structure is a mistake, or has a formula that isn't allowed, `name` prints no names. It
+prints that structure and the reason on standard error, and exits with 2.
+
+Names are IUPAC names in the following style, with stems from meth to hexadec.
+
+The parent is a chain of carbons, numbered from one end, that includes any carbon with an OH.
+Everything on it but hydrogen and that OH is a branch. Among chains and directions, these are
+preferred in turn:
+
+1. the longest
+2. the lowest locant for the OH
+3. the most branches
+4. the lowest branch locants, sorted, at the first difference
+5. the lowest branch locants in the order cited
+6. the whole name that's first alphabetically.
+
+The name is then written like this:
+
+- The branches are cited, and then the parent: `3-ethyl-2-methylpentane`, `3-methylbutan-2-ol`.
+- A branch is fluoro, chloro, bromo, iodo, or a chain chosen by the same rules, with its joining
+  carbon as 1: `ethyl`, `(1-methylethyl)`, `(chloromethyl)`. If it joins through oxygen, oxy
+  replaces yl: `methoxy`, `pentoxy`, `(1-methylethoxy)`.
+- A branch with branches goes in brackets, which are square if it contains round ones, and curly if
+  it contains square ones: `3-[(1-methylethoxy)methyl]pentane`.
+- Like branches are cited together, with di, tri, tetra and so on, or bis, tris and so on if they're
+  bracketed: `2,2,4-trimethylpentane`, `2,2-bis(1-methylethyl)pentan-1-ol`.
+- Branches are cited alphabetically, ignoring that multiplier, but not one inside their brackets.
+  Alphabetical order compares letters alone, and then locants.
+- Locants are left out only on a one-carbon chain or a two-carbon parent: `ethanol`,
+  `methoxyethane`.
 
 ## What's proved, and what's tested
 ### Proved

@@ -15,7 +15,7 @@ pub fn split_at_line_breaks(text: Str) -> List<Str> {
 
 // Returns none if the line is blank or only a note.
 pub fn read_entry(line_number: Int, line: Str) -> Entry? {
-  text = unicode.trim_where(without_note(line), is_invisible)
+  text = trim_invisible(without_note(line))
   if text.is_empty() { return none }
   structure = Structure.molecule(parse_structure(text)) catch e { :unreadable(e) }
   Entry { line_number, text, structure }
@@ -34,6 +34,8 @@ fn can_note_follow(before: Str) -> Bool {
   (visible, gap) = unicode.split_suffix_where(before, is_invisible)
   visible.is_empty() or gap.chars.any(c => c.is_space())
 }
+
+pub fn trim_invisible(text: Str) -> Str { unicode.trim_where(text, is_invisible) }
 
 // Pasted or joined text brings no-break spaces, byte-order marks and the like.
 fn is_invisible(c: Char) -> Bool { c.is_space() or unicode.is_default_ignorable(c) }

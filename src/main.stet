@@ -1,26 +1,34 @@
 import cli
 import io
+import scan
 import system
 import ./audit { Audit, has_each_isomer_once }
 import ./catalog { Catalog }
-import ./entries { Entry, read_entry, split_at_line_breaks }
-import ./formula { BadFormula, Formula, parse_formula }
+import ./entries { Entry, read_entry, split_at_line_breaks, trim_invisible }
+import ./formula { BadFormula, Formula, formula_text, parse_formula }
+import ./naming { name_of }
+import ./notation { parse_structure }
 import ./report
 
-// Counts and draws the ring-free isomers of a formula such as C6H14, C4H10O or C5H11Cl, and checks
-// a set of structures such as CC(C)CO, one on each line, from a file or standard input.
+// Counts, draws and names the ring-free isomers of a formula such as C6H14, C4H10O or C5H11Cl, and
+// checks a set of structures such as CC(C)CO, one on each line, from a file or standard input.
 type Command =
   | count(formula: Text)                   // print how many isomers there are
   | draw(formula: Text)                    // number and draw every isomer
   | check(formula: Text, file: cli.File?)  // find a set's repeats and omissions
+  | name(structure: Structures)            // print each structure's name
 
 Command is cli.Cli
+
+// One that begins with a dash is a mistake to report, and not an option.
+type Structures = List<cli.AnyText> where it.size > 0
 
 fn run(command: Command) -> u8 {
   match command {
     :count(formula) => Console.print("{Catalog(parse_formula(formula)).count()}")
     :draw(formula) => report.print_isomers(Catalog(parse_formula(formula)))
     :check(formula, file) => return check(parse_formula(formula), file)
+    :name(structures) => return print_names(structures)
   }
 
   0
@@ -60,6 +68,33 @@ fn read_entries(take input: io.Reader) -> List<Entry> {
   })
 
   entries
+}
+
+// Prints no name unless every structure has one.
+fn print_names(structures: Structures) -> u8 {
+  var names = List<Text>(), exit_code: u8 = 0
+  for structure in structures {
+    text = trim_invisible(structure.text())
+    name = name_structure(text) catch failure {
+      exit_code = match failure {
+        scan.ParseError(e) => report_error("{text} is {report.mistake_text(e)}")
+        BadFormula(bad) => report_error("can't name {text}: {bad.reason}")
+      }
+
+      continue
+    }
+
+    names.push(name)
+  }
+
+  if exit_code == 0 { Console.print(names.join("\n")) }
+  exit_code
+}
+
+fn name_structure(text: Str) -> Text {
+  molecule = parse_structure(text)
+  _ = parse_formula(formula_text(element => molecule.count(element)))  // It has to be allowed.
+  name_of(molecule)
 }
 
 fn report_error(message: Str) -> u8 { io.report(2, "isomers: {system.unquoted_line(message)}") }

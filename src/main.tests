@@ -332,6 +332,34 @@ test "check passes a set that's copied from a textbook" with scenarios {
   })
 }
 
+test "name prints each structure's name on a line" with scenarios {
+  with_tool(() => {
+    expect run_command("name CH4 '(CH3)2CHCH2OH' ' CH₃–O–C₂H₅\u{200b}' C")
+      == CommandResult { stdout: "methane\n2-methylpropan-1-ol\nmethoxyethane\nmethane\n" }
+  })
+}
+
+test "name prints no name if a structure has none, and says why" with scenarios {
+  too_long = "C".repeat(17)
+  (structure, message): (Text, Text) = each(
+    ("OCCO", "can't name OCCO: it has more than one atom of oxygen or a halogen"),
+    ("ClCO", "can't name ClCO: it has more than one atom of oxygen or a halogen"),
+    ("H-H", "can't name H-H: it has no carbon"),
+    ("O", "can't name O: it has no carbon"),
+    (too_long, "can't name {too_long}: it has more than 16 carbons"),
+    ("C=C", "C=C is a mistake: at character 2, only single bonds are allowed"),
+    ("-CH3", "-CH3 is a mistake: at character 1, expected an element, such as C, O or Cl"),
+    ("C:x", "C:x is a mistake: at character 2, expected an element, such as C, O or Cl"),
+    ("", " is a mistake: at character 1, expected an element, such as C, O or Cl"),
+  )
+  with_tool(() => {
+    expect run_command("name CCCC '{structure}' CC")
+      == CommandResult { exit_code: 2, stderr: "isomers: {message}\n" }
+    expect run_command("name '{structure}' CC '{structure}'")
+      == CommandResult { exit_code: 2, stderr: "isomers: {message}\n".repeat(2) }
+  })
+}
+
 fn counted(count: Int, noun: Str) -> Text { "{count} {noun}{if count == 1 { "" } else { "s" }}" }
 
 // What check has to print, given what draw prints. The models say which isomer each line is.
@@ -489,6 +517,7 @@ test "a bad formula or command line exits with 2" with scenarios {
     }
 
     expect run_command("count").exit_code == 2
+    expect run_command("name").exit_code == 2
     expect run_command("--help").stdout.contains("usage")
   })
 }

@@ -1,6 +1,7 @@
 // The text that the commands print.
 import io
 import printf
+import scan
 import ./audit { Audit, Finding, has_every_isomer }
 import ./catalog { Catalog }
 import ./drawing { draw }
@@ -89,8 +90,12 @@ fn finding_text(finding: Finding, wanted: Formula) -> Text {
     :other_formula(molecule) => {
       "a mistake: it's {formula_text(element => molecule.count(element))}, not {wanted.text()}"
     }
-    :unreadable(error) => "a mistake: at character {error.column}, {error.message}"
+    :unreadable(error) => mistake_text(error)
   }
+}
+
+pub fn mistake_text(error: scan.ParseError) -> Text {
+  "a mistake: at character {error.column}, {error.message}"
 }
 
 fn verdict(catalog: Catalog, audit: Audit) -> Text {
