@@ -80,6 +80,9 @@ in `(CH3)2CO` or `(CH2)4O`.
 If any structure is a mistake, or has a formula that isn't allowed, `name` prints no names. It
 prints that structure and the reason on standard error, and exits with 2.
 
+With `--names`, `draw` and `check` put the name in round brackets after each isomer's number, as in
+`Isomer 2 (2-methylpropane): CC(C)C`.
+
 Names are IUPAC names in the following style, with stems from meth to hexadec.
 
 The parent is a chain of carbons, numbered from one end, that includes any carbon with an OH.

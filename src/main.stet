@@ -13,10 +13,14 @@ import ./report
 // Counts, draws and names the ring-free isomers of a formula such as C6H14, C4H10O or C5H11Cl, and
 // checks a set of structures such as CC(C)CO, one on each line, from a file or standard input.
 type Command =
-  | count(formula: Text)                   // print how many isomers there are
-  | draw(formula: Text)                    // number and draw every isomer
-  | check(formula: Text, file: cli.File?)  // find a set's repeats and omissions
-  | name(structure: Structures)            // print each structure's name
+  | count(formula: Text)                            // print how many isomers there are
+  | draw(formula: Text, Options)                    // number and draw every isomer
+  | check(formula: Text, file: cli.File?, Options)  // find a set's repeats and omissions
+  | name(structure: Structures)                     // print each structure's name
+
+data Options {
+  names: Bool,  // put each isomer's name after its number
+}
 
 Command is cli.Cli
 
@@ -26,15 +30,15 @@ type Structures = List<cli.AnyText> where it.size > 0
 fn run(command: Command) -> u8 {
   match command {
     :count(formula) => Console.print("{Catalog(parse_formula(formula)).count()}")
-    :draw(formula) => report.print_isomers(Catalog(parse_formula(formula)))
-    :check(formula, file) => return check(parse_formula(formula), file)
+    :draw(formula, options) => report.print_isomers(Catalog(parse_formula(formula)), options.names)
+    :check(formula, file, options) => return check(parse_formula(formula), file, options.names)
     :name(structures) => return print_names(structures)
   }
 
   0
 }
 
-fn check(formula: Formula, file: cli.File?) -> u8 {
+fn check(formula: Formula, file: cli.File?, shows_names: Bool) -> u8 {
   // It passes a set just when that has every isomer once, and nothing else.
   claim read_entries.calls.size <= 1
   claim if succeeds {
@@ -45,7 +49,7 @@ fn check(formula: Formula, file: cli.File?) -> u8 {
 
   // It prints one report, which is about that formula and that set.
   claim if succeeds { report.print_audit.calls.size == 1 }
-  claim before report.print_audit(catalog, entries, audit) {
+  claim before report.print_audit(catalog, entries, audit, _) {
     catalog.formula == formula
       and last read_entries(_) returned entries
       and last Audit.new(catalog, entries) returned audit
@@ -54,7 +58,7 @@ fn check(formula: Formula, file: cli.File?) -> u8 {
   catalog = Catalog(formula)
   entries = read_entries(io.reader_or_stdin(file?.path()))
   audit = Audit(catalog, entries)
-  report.print_audit(catalog, entries, audit)
+  report.print_audit(catalog, entries, audit, shows_names)
   if audit.is_perfect() { 0 } else { 1 }
 }
 

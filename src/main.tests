@@ -360,6 +360,50 @@ test "name prints no name if a structure has none, and says why" with scenarios 
   })
 }
 
+test "draw --names puts the name in each heading" with scenarios {
+  expected = """
+    C3H8O has 3 isomers.
+
+    Isomer 1 (propan-1-ol): CCCO
+
+        CH3-CH2-CH2-OH
+
+    Isomer 2 (propan-2-ol): CC(O)C
+
+        CH3-CH-CH3
+            |
+            OH
+
+    Isomer 3 (methoxyethane): CCOC
+
+        CH3-CH2-O-CH3
+
+    """
+  with_tool(() => {
+    expect run_command("draw --names C3H8O") == CommandResult { stdout: expected }
+    expect run_command("draw C3H8O --names") == CommandResult { stdout: expected }
+  })
+}
+
+test "check --names puts the name after every isomer's number" with scenarios {
+  expected = """
+    Line 1: CC(C)C is isomer 2 (2-methylpropane).
+    Line 2: C(CH3)3H is a repeat of isomer 2 (2-methylpropane), from line 1.
+    Line 3: CCC is a mistake: it's C3H8, not C4H10.
+
+    Missing isomer 1 (butane): CCCC
+
+        CH3-CH2-CH2-CH3
+
+    Incomplete: 1 of 2 isomers of C4H10, with 1 repeat and 1 mistake.
+
+    """
+  with_tool(() => {
+    expect run_command("check --names C4H10", input: "CC(C)C\nC(CH3)3H\nCCC")
+      == CommandResult { exit_code: 1, stdout: expected }
+  })
+}
+
 fn counted(count: Int, noun: Str) -> Text { "{count} {noun}{if count == 1 { "" } else { "s" }}" }
 
 // What check has to print, given what draw prints. The models say which isomer each line is.

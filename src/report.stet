@@ -6,24 +6,29 @@ import ./audit { Audit, Finding, has_every_isomer }
 import ./catalog { Catalog }
 import ./drawing { draw }
 import ./entries { Entry }
-import ./formula { Formula, formula_text }
+import ./formula { formula_text }
+import ./naming { name_of }
 import ./notation { structure_text }
 
 // Prints a heading and then each isomer. A long listing is never held in memory.
-pub fn print_isomers(catalog: Catalog) fails io.Error {
+pub fn print_isomers(catalog: Catalog, shows_names: Bool) fails io.Error {
   claim if succeeds {
     io.printed()
-      == heading(catalog).bytes + drawings("Isomer", catalog, range_list(1, catalog.count() + 1))
+      == heading(catalog).bytes
+        + drawings("Isomer", catalog, range_list(1, catalog.count() + 1), shows_names)
   }
 
   io.with_stdout(add => {
     add(heading(catalog))
-    for number in 1..catalog.count() + 1 { add(isomer_text("Isomer", catalog, number)) }
+    for number in 1..catalog.count() + 1 {
+      add(isomer_text("Isomer", catalog, number, shows_names))
+    }
   })
 }
 
 // Prints a line for each entry, a drawing of each missing isomer, and last the verdict.
-pub fn print_audit(catalog: Catalog, entries: [Entry], audit: Audit) fails io.Error {
+pub fn print_audit(catalog: Catalog, entries: [Entry], audit: Audit, shows_names: Bool)
+    fails io.Error {
   proved require audit.findings.size == entries.size
 
   // No caller can print a verdict that's untrue of these entries.
@@ -31,19 +36,22 @@ pub fn print_audit(catalog: Catalog, entries: [Entry], audit: Audit) fails io.Er
 
   claim if succeeds {
     io.printed()
-      == entry_lines(entries, audit.findings, catalog.formula)
-        + drawings("Missing isomer", catalog, audit.missing)
+      == entry_lines(entries, audit.findings, catalog, shows_names)
+        + drawings("Missing isomer", catalog, audit.missing, shows_names)
         + "\n{verdict(catalog, audit)}\n".bytes
   }
 
-  print_findings(entries, audit.findings, catalog.formula)
-  print_missing(catalog, audit.missing)
+  print_findings(entries, audit.findings, catalog, shows_names)
+  print_missing(catalog, audit.missing, shows_names)
   io.with_stdout(add => add("\n{verdict(catalog, audit)}\n"))
 }
 
-fn print_findings(entries: [Entry], findings: [Finding], wanted: Formula) fails io.Error {
+fn print_findings(entries: [Entry], findings: [Finding], catalog: Catalog, shows_names: Bool)
+    fails io.Error {
   proved require findings.size == entries.size
-  claim if succeeds { io.printed() == entry_lines(entries, findings, wanted) }
+  claim if succeeds {
+    io.printed() == entry_lines(entries, findings, catalog, shows_names)
+  }
 
   if entries.is_empty() {
     io.with_stdout(add => add("The set has no structures.\n"))
@@ -51,44 +59,58 @@ fn print_findings(entries: [Entry], findings: [Finding], wanted: Formula) fails 
   }
 
   io.with_stdout(
-    add => for i in 0..entries.size { add(entry_text(entries[i], findings[i], wanted)) }
+    add => for i in 0..entries.size {
+      add(entry_text(entries[i], findings[i], catalog, shows_names))
+    }
   )
 }
 
-fn print_missing(catalog: Catalog, numbers: [Int]) fails io.Error {
-  claim if succeeds { io.printed() == drawings("Missing isomer", catalog, numbers) }
+fn print_missing(catalog: Catalog, numbers: [Int], shows_names: Bool) fails io.Error {
+  claim if succeeds {
+    io.printed() == drawings("Missing isomer", catalog, numbers, shows_names)
+  }
 
   io.with_stdout(
-    add => for number in numbers { add(isomer_text("Missing isomer", catalog, number)) }
+    add => for number in numbers {
+      add(isomer_text("Missing isomer", catalog, number, shows_names))
+    }
   )
 }
 
-spec fn drawings(title: Str, catalog: Catalog, numbers: [Int]) -> [u8] {
-  numbers.flat_map(number => isomer_text(title, catalog, number).bytes)
+spec fn drawings(title: Str, catalog: Catalog, numbers: [Int], shows_names: Bool) -> [u8] {
+  numbers.flat_map(number => isomer_text(title, catalog, number, shows_names).bytes)
 }
 
-spec fn entry_lines(entries: [Entry], findings: [Finding], wanted: Formula) -> [u8] {
+spec fn entry_lines(
+  entries: [Entry],
+  findings: [Finding],
+  catalog: Catalog,
+  shows_names: Bool,
+) -> [u8] {
   require findings.size == entries.size
 
   if entries.is_empty() { return "The set has no structures.\n".bytes }
-  range_list(0, entries.size).flat_map(i => entry_text(entries[i], findings[i], wanted).bytes)
+  range_list(0, entries.size)
+    .flat_map(i => entry_text(entries[i], findings[i], catalog, shows_names).bytes)
 }
 
 fn heading(catalog: Catalog) -> Text {
   "{catalog.formula.text()} has {catalog.count().with_noun("isomer", "isomers")}.\n"
 }
 
-fn entry_text(entry: Entry, finding: Finding, wanted: Formula) -> Text {
+fn entry_text(entry: Entry, finding: Finding, catalog: Catalog, shows_names: Bool) -> Text {
   structure = printf.replace_control_chars(entry.text)
-  "Line {entry.line_number}: {structure} is {finding_text(finding, wanted)}.\n"
+  "Line {entry.line_number}: {structure} is {finding_text(finding, catalog, shows_names)}.\n"
 }
 
-fn finding_text(finding: Finding, wanted: Formula) -> Text {
+fn finding_text(finding: Finding, catalog: Catalog, shows_names: Bool) -> Text {
   match finding {
-    :first(number) => "isomer {number}"
-    :repeat(number, first_line) => "a repeat of isomer {number}, from line {first_line}"
+    :first(number) => "isomer {label(catalog, number, shows_names)}"
+    :repeat(number, first_line) =>
+      "a repeat of isomer {label(catalog, number, shows_names)}, from line {first_line}"
     :other_formula(molecule) => {
-      "a mistake: it's {formula_text(element => molecule.count(element))}, not {wanted.text()}"
+      written = formula_text(element => molecule.count(element))
+      "a mistake: it's {written}, not {catalog.formula.text()}"
     }
     :unreadable(error) => mistake_text(error)
   }
@@ -109,9 +131,13 @@ fn verdict(catalog: Catalog, audit: Audit) -> Text {
   "{word}: {found} of {isomers} of {catalog.formula.text()}, with {repeats} and {mistakes}."
 }
 
-fn isomer_text(title: Str, catalog: Catalog, number: Int) -> Text {
+fn isomer_text(title: Str, catalog: Catalog, number: Int, shows_names: Bool) -> Text {
   isomer = catalog.isomer(number)
-  var text = "\n{title} {number}: {structure_text(isomer)}\n\n"
+  var text = "\n{title} {label(catalog, number, shows_names)}: {structure_text(isomer)}\n\n"
   for line in draw(isomer).lines() { text.add("    {line}\n") }
   text
+}
+
+fn label(catalog: Catalog, number: Int, shows_names: Bool) -> Text {
+  if shows_names { "{number} ({name_of(catalog.isomer(number))})" } else { "{number}" }
 }
