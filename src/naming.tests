@@ -1,4 +1,10 @@
+import ./catalog { Catalog }
+import ./formula { parse_formula }
 import ./notation { parse_structure }
+import /test/model { formula_of, graph_of, other_atoms }
+import /test/name_model { model_name }
+import /test/name_reader { read_name }
+import /test/textbook { condensed_text }
 
 fn named(text: Str) -> Text { name_of(parse_structure(text)) }
 
@@ -61,4 +67,25 @@ test "the name that's first alphabetically breaks the last tie" {
 test "locants are compared as numbers" {
   expect named("CC(C)CCCCCCCC(Cl)CC") == "10-chloro-2-methyldodecane"
   expect alphabetical("2-methyl") < alphabetical("10-methyl")
+}
+
+fn isomers_of(carbons: Int, other: Str) -> List<Molecule> {
+  catalog = Catalog(parse_formula(formula_of(carbons, other)))
+  List.filled_by(catalog.count(), i => catalog.isomer(i + 1))
+}
+
+test "a name describes its molecule, and is the one that the model prefers" {
+  for isomer in isomers_of(each(1..=10), each(other_atoms)) {
+    (name, graph) = (name_of(isomer), graph_of(isomer))
+    expect (name, read_name(name)?.key()) == (model_name(graph), graph.key())
+  }
+}
+
+test "a molecule gets one name, however it's written" {
+  for isomer in isomers_of(each(1..=7), each(other_atoms)) {
+    for seed in u64(0)..20 {
+      text = condensed_text(graph_of(isomer), seed)
+      expect (text, named(text)) == (text, name_of(isomer))
+    }
+  }
 }
