@@ -9,6 +9,8 @@ const stems: List<Text> = [
   "tridec", "tetradec", "pentadec", "hexadec",
 ]
 
+const not_digits = ascii_set_where(c => not c.is_digit())
+
 // A chain's name ends in one of these.
 type Role = parent | alkyl | alkoxy
 
@@ -39,7 +41,7 @@ fn Chain.rank(self) -> (Int, Int, List<Int>, List<Int>) {
 
 // Names are ordered by their letters alone, and then by their locants.
 fn alphabetical(name: Str) -> (List<u8>, List<Int>) {
-  locants = name.split_in(ascii_set_where(c => not c.is_digit())).filter_map(word => word.to_int())
+  locants = name.split_in(not_digits).filter_map(word => word.to_int())
   (name.bytes.filter(byte => byte.is_letter()), locants)
 }
 
