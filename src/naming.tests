@@ -89,3 +89,9 @@ test "a molecule gets one name, however it's written" {
     }
   }
 }
+
+test "three like branches in brackets are cited with tris" {
+  molecule = parse_structure("CCCC(C(C)C)C(C(C)C)(CO)C(C)C")
+  expect name_of(molecule) == "2,2,3-tris(1-methylethyl)hexan-1-ol"
+  expect read_name(name_of(molecule))?.key() == graph_of(molecule).key()
+}

@@ -52,10 +52,11 @@ fn Reader.read_chain(edit self) -> List<Int>? {
     if not branches.is_empty() and not @eat("-") { return none }
     var locants = @read_locants()
     if locants.is_empty() { locants.push(1) }
-    multiplier = try multipliers.get(locants.size - 1)
-    if not @eat(multiplier) and not @eat(try bracket_multipliers.get(locants.size - 1)) {
-      return none
-    }
+
+    // Tris has to be tried before tri.
+    is_multiplied = (bracket_multipliers.get(locants.size - 1) is some(word) and @eat(word))
+      or @eat(try multipliers.get(locants.size - 1))
+    if not is_multiplied { return none }
 
     start = @rest
     for locant in locants {
