@@ -36,9 +36,10 @@ Build it with `stet release -o out/isomers`.
 
     Incomplete: 2 of 3 isomers of C3H8O, with 1 repeat and 1 mistake.
 
-`check FORMULA FILE` reads the set from a file. It exits with 0 if the set has every isomer once and
-nothing else, and otherwise with 1. Every command exits with 2 for a formula or a file that it can't
-use. The largest formula, C16H34O, has 251,275 isomers, and takes some seconds and 300 to 600 MB.
+`check FORMULA FILE` reads the set from a file. It exits with 0 if the set has every isomer once,
+nothing else and no wrong caption, and otherwise with 1. Every command exits with 2 for a formula or
+a file that it can't use. The largest formula, C16H34O, has 251,275 isomers, and takes some seconds
+and 300 to 600 MB.
 
 ## Writing a set
 Put one structure on each line. Blank lines are skipped, and a `#` that starts a line or follows a
@@ -53,6 +54,15 @@ space begins a note.
   the hydrogens written, so `C(C)4` is a mistake.
 - A bond may be written as a dash or an en dash. The subscripts ₀ to ₉ are digits, here and in a
   formula: `CH₃–CH₂–OH`.
+
+### Captions
+A line's first colon outside a note begins its caption, which runs to any note:
+`CC(C)C: 2-methylpropane # figure 2`. Spaces and invisible marks around it are ignored, and an empty
+caption is none. Captions are checked with or without `--names`, on repeats too, but not on mistakes.
+
+A caption is right if it's the [name](#names), ignoring case, en dashes for hyphens, and the shape
+of brackets. An alcohol's locant may instead go before the stem: `2-Methyl-1-propanol`. Anything
+else is wrong, even a common name. It gets a line after the structure's, and the verdict counts it.
 
 ### Condensed formulas
 A line that shows every hydrogen may also use these five forms, alone or together. Without the

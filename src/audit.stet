@@ -1,5 +1,6 @@
 // Compares a set of structures with the catalog.
 import scan
+import ./captions { WrongCaption, find_wrong_captions }
 import ./catalog {
   Catalog, every_number_has_an_isomer, one_number_for_each_molecule, only_isomers_have_numbers,
 }
@@ -18,7 +19,11 @@ pub type Finding =
   | unreadable(scan.ParseError)
 
 // There's a finding for each entry. `missing` has the numbers of the isomers that no entry shows.
-pub type Audit { pub readonly findings: List<Finding>, pub readonly missing: List<Int> }
+pub type Audit {
+  pub readonly findings: List<Finding>,
+  pub readonly missing: List<Int>,
+  pub readonly wrong_captions: Map<Int, WrongCaption>,  // by the entry's position
+}
 
 pub fn Audit.new(catalog: Catalog, entries: [Entry]) -> Audit {
   // The set is complete just when every molecule of the formula is in it, written in some way.
@@ -71,7 +76,7 @@ pub fn Audit.new(catalog: Catalog, entries: [Entry]) -> Audit {
       and not has_number(catalog, entries, missing[0])
   }
 
-  Audit { findings, missing }
+  Audit { findings, missing, wrong_captions: find_wrong_captions(catalog, entries) }
 }
 
 fn judge(catalog: Catalog, entry: Entry, first_lines: Map<Int, Int>) -> Finding {

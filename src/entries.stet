@@ -1,11 +1,12 @@
-// The illustrator's set: one structure on each line, with blank lines and notes between them.
+// The illustrator's set: one structure on each line, perhaps with a caption, and with blank lines
+// and notes between them.
 import scan
 import unicode
 import ./molecule { Molecule }
 import ./notation { parse_structure }
 
 pub type Structure = molecule(Molecule) | unreadable(scan.ParseError)
-pub data Entry { line_number: Int, text: Text, structure: Structure }
+pub data Entry { line_number: Int, text: Text, structure: Structure, caption: Text? }
 
 // `each_line` only knows LF and CR LF. Text from a drawing program or a word processor may also end
 // a line with CR alone, a vertical tab or one of Unicode's own line breaks.
@@ -15,10 +16,18 @@ pub fn split_at_line_breaks(text: Str) -> List<Str> {
 
 // Returns none if the line is blank or only a note.
 pub fn read_entry(line_number: Int, line: Str) -> Entry? {
-  text = trim_invisible(without_note(line))
+  (text, caption) = cut_caption(trim_invisible(without_note(line)))
   if text.is_empty() { return none }
   structure = Structure.molecule(parse_structure(text)) catch e { :unreadable(e) }
-  Entry { line_number, text, structure }
+  Entry { line_number, text, structure, caption }
+}
+
+// A line that begins with its colon has no structure to quote, so it's left whole, as a mistake.
+fn cut_caption(line: Str) -> (Str, Str?) {
+  (before, some(after)) = line.cut(':') else return (line, none)
+  if before.is_empty() { return (line, none) }
+  caption = trim_invisible(after)
+  (trim_invisible(before), if caption.is_empty() { none } else { caption })
 }
 
 fn without_note(line: Str) -> Str {

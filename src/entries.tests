@@ -28,7 +28,7 @@ fn text_of(run: [Invisible]) -> Text {
 }
 
 test "a line is read as it looks" (before: List<Invisible>, after: List<Invisible>, space: Space) {
-  for text in ["", "CC(O)C", "CH2CH2", "# butanes"] {
+  for text in ["", "CC(O)C", "CH2CH2", "# butanes", "CC: ethane", "CC:"] {
     line = "{text_of(before)}{text}{text_of(after)}"
     expect read_entry(1, line) == read_entry(1, text)
     expect read_entry(1, "{line}{space.text}{text_of(before)}# figure") == read_entry(1, text)
@@ -44,7 +44,8 @@ test "nothing that can be seen is dropped from a structure" {
   for code in u32(0x21)..0x250 {
     c = Char.of(code) else panic("there are no surrogates here")
     if c is '#' | '\u{7f}'..='\u{a0}' | '\u{ad}' { continue }
-    for line in ["{c}CC", "CC{c}"] { expect read_entry(1, line)?.text == line }
+    expect read_entry(1, "{c}CC")?.text == "{c}CC"
+    expect read_entry(1, "CC{c}")?.text == if c == ':' { "CC" } else { "CC{c}" }
   }
 
   expect read_entry(1, "CC{each(Mark.all).text}#C")?.structure is some(:unreadable(_))
@@ -55,9 +56,49 @@ table Piece | text: Str {
   methyl    | "(CH3)"
   hash      | "#"
   space     | " "
+  colon     | ":"
 }
 
 test "a note never changes how a line is read" (pieces: List<Piece>, note: Text) {
   line = pieces.map(piece => piece.text).join("")
   expect read_entry(1, "{line} #{note}") == read_entry(1, line)
+}
+
+test "a caption runs from the first colon outside a note, up to any note" {
+  (line, caption): (Str, Text?) = each(
+    ("CC:ethane", "ethane"),
+    ("CC : Ethane gas # figure 2: left", "Ethane gas"),
+    ("CC: figure 2: ethane", "figure 2: ethane"),
+    ("CC: ethane#2", "ethane#2"),
+    ("CC:", none),
+    ("CC: # ethane", none),
+    ("CC # caption: ethane", none),
+  )
+  expect read_entry(1, line) is some(entry) and entry.text == "CC" and entry.caption == caption
+}
+
+test "what's invisible around a colon is ignored" (
+  before: List<Invisible>,
+  after: List<Invisible>,
+) {
+  for caption in ["", "ethane"] {
+    expect read_entry(1, "CC{text_of(before)}:{text_of(after)}{caption}")
+      == read_entry(1, "CC:{caption}")
+  }
+}
+
+test "a line with nothing before its colon is a mistake, and is quoted whole" {
+  line = each(":", ": butane", ":CC")
+  expect read_entry(1, " {line}") is some(entry)
+    and entry.text == line
+    and entry.structure is :unreadable(_)
+}
+
+test "a caption never changes how a structure is read" (pieces: List<Piece>, caption: Text) {
+  for start in ["C", "CH3CH2", "C(C)"] {
+    line = start + pieces.map(piece => piece.text).join("")
+    bare = read_entry(1, line) else panic("it isn't blank")
+    expect read_entry(1, "{line}:{caption}") is some(entry)
+      and (entry.text, entry.structure) == (bare.text, bare.structure)
+  }
 }

@@ -15,7 +15,7 @@ import ./report
 type Command =
   | count(formula: Text)                            // print how many isomers there are
   | draw(formula: Text, Options)                    // number and draw every isomer
-  | check(formula: Text, file: cli.File?, Options)  // find a set's repeats and omissions
+  | check(formula: Text, file: cli.File?, Options)  // find repeats, omissions and wrong captions
   | name(structure: Structures)                     // print each structure's name
 
 data Options {
@@ -59,7 +59,7 @@ fn check(formula: Formula, file: cli.File?, shows_names: Bool) -> u8 {
   entries = read_entries(io.reader_or_stdin(file?.path()))
   audit = Audit(catalog, entries)
   report.print_audit(catalog, entries, audit, shows_names)
-  if audit.is_perfect() { 0 } else { 1 }
+  if audit.is_perfect() and audit.wrong_captions.is_empty() { 0 } else { 1 }
 }
 
 fn read_entries(take input: io.Reader) -> List<Entry> {

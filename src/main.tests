@@ -404,6 +404,80 @@ test "check --names puts the name after every isomer's number" with scenarios {
   })
 }
 
+test "right captions add nothing to the report" with scenarios {
+  input = """
+    # the alcohols: four of them
+    CCCCO: 1-Butanol
+    CH3CH2CHOHCH3 : butan–2–ol # figure 2
+    (CH3)2CHCH2OH:2-Methyl-1-propanol
+    (CH3)3COH: 2-METHYLPROPAN-2-OL
+
+    CCCOC: 1-methoxypropane
+    CC(C)OC:
+    C2H5OC2H5 # caption: ether
+    """
+  expected = """
+    Line 2: CCCCO is isomer 1.
+    Line 3: CH3CH2CHOHCH3 is isomer 2.
+    Line 4: (CH3)2CHCH2OH is isomer 3.
+    Line 5: (CH3)3COH is isomer 4.
+    Line 7: CCCOC is isomer 5.
+    Line 8: CC(C)OC is isomer 6.
+    Line 9: C2H5OC2H5 is isomer 7.
+
+    Complete: 7 of 7 isomers of C4H10O, with 0 repeats and 0 mistakes.
+
+    """
+  with_tool(() => {
+    expect run_command("check C4H10O", input: input) == CommandResult { stdout: expected }
+  })
+}
+
+test "captions are checked on repeats, but not on mistakes" with scenarios {
+  input = """
+    CCCCCl: 1-chlorobutane
+    ClCCCC: 4-chlorobutane
+    CC(Cl)CC
+    CCCCl: 2-chlorobutane
+    (CH3)3CCl: 2-chloro-2-methylpropane
+    """
+  expected = """
+    Line 1: CCCCCl is isomer 1 (1-chlorobutane).
+    Line 2: ClCCCC is a repeat of isomer 1 (1-chlorobutane), from line 1.
+    Line 2: the caption should be 1-chlorobutane, not 4-chlorobutane.
+    Line 3: CC(Cl)CC is isomer 2 (2-chlorobutane).
+    Line 4: CCCCl is a mistake: it's C3H7Cl, not C4H9Cl.
+    Line 5: (CH3)3CCl is isomer 4 (2-chloro-2-methylpropane).
+
+    Missing isomer 3 (1-chloro-2-methylpropane): CC(C)CCl
+
+        CH3-CH--CH2-Cl
+            |
+            CH3
+
+    Incomplete: 3 of 4 isomers of C4H9Cl, with 1 repeat, 1 mistake and 1 wrong caption.
+
+    """
+  with_tool(() => {
+    expect run_command("check --names C4H9Cl", input: input)
+      == CommandResult { exit_code: 1, stdout: expected }
+  })
+}
+
+test "a wrong caption fails a set that's still complete" with scenarios {
+  expected = """
+    Line 1: C is isomer 1.
+    Line 1: the caption should be methane, not Marsh\u{fffd}gas.
+
+    Complete: 1 of 1 isomer of CH4, with 0 repeats, 0 mistakes and 1 wrong caption.
+
+    """
+  with_tool(() => {
+    expect run_command("check CH4", input: "C: Marsh\u{1b}gas")
+      == CommandResult { exit_code: 1, stdout: expected }
+  })
+}
+
 fn counted(count: Int, noun: Str) -> Text { "{count} {noun}{if count == 1 { "" } else { "s" }}" }
 
 // What check has to print, given what draw prints. The models say which isomer each line is.

@@ -21,9 +21,21 @@ data Branch { locant: Int, name: Text }
 data Chain { role: Role, carbons: Int, hydroxyl: Int?, branches: List<Branch> }
 
 // The molecule has to have a formula that's allowed.
-pub fn name_of(molecule: Molecule) -> Text {
-  preferred(parent_chains(molecule.standard()), :parent).name()
+pub fn name_of(molecule: Molecule) -> Text { parent_of(molecule).name() }
+
+// The name and, if an OH has a locant, its other spelling with that before the stem: 2-butanol.
+pub fn spellings_of(molecule: Molecule) -> List<Text> {
+  parent = parent_of(molecule)
+  var spellings: List<Text> = [parent.name()]
+  if parent.hydroxyl is some(locant) and parent.shows_locants() {
+    hyphen = if parent.branches.is_empty() { "" } else { "-" }
+    spellings.push("{parent.cited_branches()}{hyphen}{locant}-{parent.stem()}anol")
+  }
+
+  spellings
 }
+
+fn parent_of(molecule: Molecule) -> Chain { preferred(parent_chains(molecule.standard()), :parent) }
 
 // Chooses among chains of one length.
 fn preferred(groups: [Group], role: Role) -> Chain {
@@ -94,8 +106,10 @@ fn Chain.name(self) -> Text {
     (:parent, some(locant)) => if @shows_locants() { "an-{locant}-ol" } else { "anol" }
   }
 
-  "{@cited_branches()}{stems[@carbons - 1]}{ending}"
+  "{@cited_branches()}{@stem()}{ending}"
 }
+
+fn Chain.stem(self) -> Str { stems[@carbons - 1] }
 
 fn Chain.shows_locants(self) -> Bool {
   @carbons > if @role is :parent { 2 } else { 1 }

@@ -3,6 +3,7 @@ import io
 import printf
 import scan
 import ./audit { Audit, Finding, has_every_isomer }
+import ./captions { WrongCaption }
 import ./catalog { Catalog }
 import ./drawing { draw }
 import ./entries { Entry }
@@ -36,21 +37,21 @@ pub fn print_audit(catalog: Catalog, entries: [Entry], audit: Audit, shows_names
 
   claim if succeeds {
     io.printed()
-      == entry_lines(entries, audit.findings, catalog, shows_names)
+      == entry_lines(entries, audit, catalog, shows_names)
         + drawings("Missing isomer", catalog, audit.missing, shows_names)
         + "\n{verdict(catalog, audit)}\n".bytes
   }
 
-  print_findings(entries, audit.findings, catalog, shows_names)
+  print_findings(entries, audit, catalog, shows_names)
   print_missing(catalog, audit.missing, shows_names)
   io.with_stdout(add => add("\n{verdict(catalog, audit)}\n"))
 }
 
-fn print_findings(entries: [Entry], findings: [Finding], catalog: Catalog, shows_names: Bool)
+fn print_findings(entries: [Entry], audit: Audit, catalog: Catalog, shows_names: Bool)
     fails io.Error {
-  proved require findings.size == entries.size
+  proved require audit.findings.size == entries.size
   claim if succeeds {
-    io.printed() == entry_lines(entries, findings, catalog, shows_names)
+    io.printed() == entry_lines(entries, audit, catalog, shows_names)
   }
 
   if entries.is_empty() {
@@ -59,9 +60,7 @@ fn print_findings(entries: [Entry], findings: [Finding], catalog: Catalog, shows
   }
 
   io.with_stdout(
-    add => for i in 0..entries.size {
-      add(entry_text(entries[i], findings[i], catalog, shows_names))
-    }
+    add => for i in 0..entries.size { add(entry_text(entries, audit, i, catalog, shows_names)) }
   )
 }
 
@@ -81,26 +80,39 @@ spec fn drawings(title: Str, catalog: Catalog, numbers: [Int], shows_names: Bool
   numbers.flat_map(number => isomer_text(title, catalog, number, shows_names).bytes)
 }
 
-spec fn entry_lines(
-  entries: [Entry],
-  findings: [Finding],
-  catalog: Catalog,
-  shows_names: Bool,
-) -> [u8] {
-  require findings.size == entries.size
+spec fn entry_lines(entries: [Entry], audit: Audit, catalog: Catalog, shows_names: Bool) -> [u8] {
+  require audit.findings.size == entries.size
 
   if entries.is_empty() { return "The set has no structures.\n".bytes }
   range_list(0, entries.size)
-    .flat_map(i => entry_text(entries[i], findings[i], catalog, shows_names).bytes)
+    .flat_map(i => entry_text(entries, audit, i, catalog, shows_names).bytes)
 }
 
 fn heading(catalog: Catalog) -> Text {
   "{catalog.formula.text()} has {catalog.count().with_noun("isomer", "isomers")}.\n"
 }
 
-fn entry_text(entry: Entry, finding: Finding, catalog: Catalog, shows_names: Bool) -> Text {
-  structure = printf.replace_control_chars(entry.text)
-  "Line {entry.line_number}: {structure} is {finding_text(finding, catalog, shows_names)}.\n"
+// An entry's line, and another if its caption is wrong.
+fn entry_text(
+  entries: [Entry],
+  audit: Audit,
+  at: Int,
+  catalog: Catalog,
+  shows_names: Bool,
+) -> Text {
+  line_number = entries[at].line_number
+  structure = printf.replace_control_chars(entries[at].text)
+  finding = finding_text(audit.findings[at], catalog, shows_names)
+  var text = "Line {line_number}: {structure} is {finding}.\n"
+  if audit.wrong_captions.get(at) is some(wrong) {
+    text.add("Line {line_number}: {caption_text(wrong)}.\n")
+  }
+
+  text
+}
+
+fn caption_text(wrong: WrongCaption) -> Text {
+  "the caption should be {wrong.name}, not {printf.replace_control_chars(wrong.written)}"
 }
 
 fn finding_text(finding: Finding, catalog: Catalog, shows_names: Bool) -> Text {
@@ -128,7 +140,14 @@ fn verdict(catalog: Catalog, audit: Audit) -> Text {
   isomers = catalog.count().with_noun("isomer", "isomers")
   repeats = audit.repeats().with_noun("repeat", "repeats")
   mistakes = audit.mistakes().with_noun("mistake", "mistakes")
-  "{word}: {found} of {isomers} of {catalog.formula.text()}, with {repeats} and {mistakes}."
+  captions = audit.wrong_captions.size.with_noun("wrong caption", "wrong captions")
+  faults = if audit.wrong_captions.is_empty() {
+    "{repeats} and {mistakes}"
+  } else {
+    "{repeats}, {mistakes} and {captions}"
+  }
+
+  "{word}: {found} of {isomers} of {catalog.formula.text()}, with {faults}."
 }
 
 fn isomer_text(title: Str, catalog: Catalog, number: Int, shows_names: Bool) -> Text {
