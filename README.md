@@ -63,6 +63,9 @@ caption is none. Captions are checked with or without `--names`, on repeats too,
 A caption is right if it's the [name](#names), ignoring case, en dashes for hyphens, and the shape
 of brackets. An alcohol's locant may instead go before the stem: `2-Methyl-1-propanol`. Anything
 else is wrong, even a common name. It gets a line after the structure's, and the verdict counts it.
+If it would be right for another isomer of the formula, the line says which:
+
+    Line 2: the caption should be 2-methylpropane, not Butane, which is isomer 1.
 
 ### Condensed formulas
 A line that shows every hydrogen may also use these five forms, alone or together. Without the

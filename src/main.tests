@@ -478,6 +478,52 @@ test "a wrong caption fails a set that's still complete" with scenarios {
   })
 }
 
+test "check says whose name a swapped caption is" with scenarios {
+  input = """
+    CCCCC: pentane
+    CC(C)CC: 2,2-Dimethylpropane
+    C(CH3)4: 2-methylbutane
+    """
+  expected = """
+    Line 1: CCCCC is isomer 1.
+    Line 2: CC(C)CC is isomer 2.
+    Line 2: the caption should be 2-methylbutane, not 2,2-Dimethylpropane, which is isomer 3.
+    Line 3: C(CH3)4 is isomer 3.
+    Line 3: the caption should be 2,2-dimethylpropane, not 2-methylbutane, which is isomer 2.
+
+    Complete: 3 of 3 isomers of C5H12, with 0 repeats, 0 mistakes and 2 wrong captions.
+
+    """
+  with_tool(() => {
+    expect run_command("check C5H12", input: input)
+      == CommandResult { exit_code: 1, stdout: expected }
+  })
+}
+
+test "a common name is no isomer's caption" with scenarios {
+  input = """
+    CC(C)C: isobutane
+    C(C)(C)C: Butane
+    """
+  expected = """
+    Line 1: CC(C)C is isomer 2 (2-methylpropane).
+    Line 1: the caption should be 2-methylpropane, not isobutane.
+    Line 2: C(C)(C)C is a repeat of isomer 2 (2-methylpropane), from line 1.
+    Line 2: the caption should be 2-methylpropane, not Butane, which is isomer 1.
+
+    Missing isomer 1 (butane): CCCC
+
+        CH3-CH2-CH2-CH3
+
+    Incomplete: 1 of 2 isomers of C4H10, with 1 repeat, 0 mistakes and 2 wrong captions.
+
+    """
+  with_tool(() => {
+    expect run_command("check --names C4H10", input: input)
+      == CommandResult { exit_code: 1, stdout: expected }
+  })
+}
+
 fn counted(count: Int, noun: Str) -> Text { "{count} {noun}{if count == 1 { "" } else { "s" }}" }
 
 // What check has to print, given what draw prints. The models say which isomer each line is.

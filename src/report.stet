@@ -112,7 +112,8 @@ fn entry_text(
 }
 
 fn caption_text(wrong: WrongCaption) -> Text {
-  "the caption should be {wrong.name}, not {printf.replace_control_chars(wrong.written)}"
+  text = "the caption should be {wrong.name}, not {printf.replace_control_chars(wrong.written)}"
+  if wrong.other_isomer is some(number) { "{text}, which is isomer {number}" } else { text }
 }
 
 fn finding_text(finding: Finding, catalog: Catalog, shows_names: Bool) -> Text {
