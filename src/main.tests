@@ -593,6 +593,48 @@ test "check prints just what the models expect" (lines: List<Line>) with scenari
   })
 }
 
+table Caption | text: Str {
+  empty       | ""
+  propanol    | "1-Propanol"
+  isopropanol | "propan–2–ol"
+  structure   | "CC(O)C"
+  colons      | ":C:"
+  hash        | "#C"
+}
+
+// Takes out all that the report says about captions.
+fn without_captions(report: Str) -> Text {
+  lines = report.lines().filter(line => not line.contains(": the caption should be "))
+  wrong = report.lines().size - lines.size
+  text = lines.map(line => "{line}\n").join("")
+  if wrong == 0 { return text }
+  text
+    .replace(" and {counted(wrong, "wrong caption")}.", ".")
+    .replace("repeat, ", "repeat and ")
+    .replace("repeats, ", "repeats and ")
+}
+
+test "captions change nothing else in a report" (lines: List<(Line, Caption)>) with scenarios {
+  bare = lines.map(((line, _)) => line.text).join("\n")
+  captioned = lines
+    .map(((line, caption)) => if line is :blank { "" } else { "{line.text}:{caption.text}" })
+    .join("\n")
+  is_any_wrong = lines.any(pair => match pair {
+    (_, :empty) | (:propanol | :turned_propanol, :propanol) | (:isopropanol, :isopropanol) => false
+    (line, _) => line.formula == "C3H8O"
+  })
+
+  with_tool(() => {
+    for command in ["check C3H8O", "check --names C3H8O"] {
+      expected = run_command(command, input: bare)
+      checked = run_command(command, input: captioned)
+      expect without_captions(checked.stdout) == expected.stdout
+      expect (checked.stdout != expected.stdout) == is_any_wrong
+      expect checked.exit_code == if is_any_wrong { 1 } else { expected.exit_code }
+    }
+  })
+}
+
 const line_endings: List<Text> = ["\n", "\r\n", "\r", "\u{b}", "\u{85}", "\u{2028}", "\u{2029}"]
 
 test "every line is checked, however the lines end" (lines: List<Line>) with scenarios {
