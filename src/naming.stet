@@ -39,10 +39,18 @@ fn parent_of(molecule: Molecule) -> Chain { preferred(parent_chains(molecule.sta
 
 // Chooses among chains of one length.
 fn preferred(groups: [Group], role: Role) -> Chain {
-  chains = groups.map(group => Chain(group, role))
-  best = chains.map(chain => chain.rank()).min()
-  chains.filter(chain => chain.rank() == best).min_by(chain => alphabetical(chain.name()))
-    else panic("every carbon is in some chain")
+  var best = Chain(groups[0], role)
+  for group in groups[1..] {
+    chain = Chain(group, role)
+    if chain.is_preferred_to(best) { best = chain }
+  }
+
+  best
+}
+
+fn Chain.is_preferred_to(self, other: Chain) -> Bool {
+  (own, others) = (@rank(), other.rank())
+  if own != others { own < others } else { comes_before(@name(), other.name()) }
 }
 
 // The lowest is preferred: by the OH, the most branches, their locants sorted, and then as cited.
@@ -51,10 +59,17 @@ fn Chain.rank(self) -> (Int, Int, List<Int>, List<Int>) {
   (@hydroxyl else 0, -cited.size, cited.sorted(), cited)
 }
 
-// Names are ordered by their letters alone, and then by their locants.
-fn alphabetical(name: Str) -> (List<u8>, List<Int>) {
-  locants = name.split_in(not_digits).filter_map(word => word.to_int())
-  (name.bytes.filter(byte => byte.is_letter()), locants)
+// Alphabetical order compares letters alone, and then locants.
+fn comes_before(a: Str, b: Str) -> Bool {
+  if a == b { return false }
+  (of_a, of_b) = (letters_of(a), letters_of(b))
+  if of_a != of_b { of_a < of_b } else { locants_of(a) < locants_of(b) }
+}
+
+fn letters_of(name: Str) -> List<u8> { name.bytes.filter(byte => byte.is_letter()) }
+
+fn locants_of(name: Str) -> List<Int> {
+  name.split_in(not_digits).filter_map(word => word.to_int())
 }
 
 fn Chain.new(group: Group, role: Role) -> Chain {
@@ -67,7 +82,9 @@ fn Chain.new(group: Group, role: Role) -> Chain {
   }
 
   chain.attach(rest)
-  chain.branches.sort_by(branch => (alphabetical(branch.name), branch.locant))
+
+  // The sort is stable, so like branches stay in the order of their locants.
+  chain.branches.sort_with((a, b) => comes_before(a.name, b.name))
   chain
 }
 

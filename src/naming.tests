@@ -66,7 +66,7 @@ test "the name that's first alphabetically breaks the last tie" {
 
 test "locants are compared as numbers" {
   expect named("CC(C)CCCCCCCC(Cl)CC") == "10-chloro-2-methyldodecane"
-  expect alphabetical("2-methyl") < alphabetical("10-methyl")
+  expect comes_before("2-methyl", "10-methyl")
 }
 
 fn isomers_of(carbons: Int, other: Str) -> List<Molecule> {
