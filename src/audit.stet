@@ -1,6 +1,6 @@
 // Compares a set of structures with the catalog.
 import scan
-import ./captions { WrongCaption, find_wrong_captions }
+import ./captions { WrongCaption, find_wrong_captions, has_right_captions }
 import ./catalog {
   Catalog, every_number_has_an_isomer, one_number_for_each_molecule, only_isomers_have_numbers,
 }
@@ -36,6 +36,8 @@ pub fn Audit.new(catalog: Catalog, entries: [Entry]) -> Audit {
     numbers_stand_for_molecules(catalog, entries)
     findings_show_extras(catalog, entries, result.findings)
   }
+
+  claim result.wrong_captions.is_empty() == has_right_captions(catalog.formula, entries)
 
   claim every number: Int {
     result.missing.has(number)
@@ -99,6 +101,12 @@ pub fn Audit.mistakes(self) -> Int {
 
 // Whether the set has every isomer once, and nothing else.
 pub fn Audit.is_perfect(self) -> Bool { @is_complete() and @repeats() == 0 and @mistakes() == 0 }
+
+// Whether a set is complete depends on its structures alone, and so not on its captions.
+pub proof fn only_structures_complete_a_set(formula: Formula, a: [Entry], b: [Entry]) {
+  require a.size == b.size and every i in 0..a.size { a[i].structure == b[i].structure }
+  claim has_every_isomer(formula, a) == has_every_isomer(formula, b)
+}
 
 pub spec fn has_every_isomer(formula: Formula, entries: [Entry]) -> Bool {
   every molecule: Molecule {

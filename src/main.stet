@@ -3,6 +3,7 @@ import io
 import scan
 import system
 import ./audit { Audit, has_each_isomer_once }
+import ./captions { has_right_captions }
 import ./catalog { Catalog }
 import ./entries { Entry, read_entry, split_at_line_breaks, trim_invisible }
 import ./formula { BadFormula, Formula, formula_text, parse_formula }
@@ -39,11 +40,16 @@ fn run(command: Command) -> u8 {
 }
 
 fn check(formula: Formula, file: cli.File?, shows_names: Bool) -> u8 {
-  // It passes a set just when that has every isomer once, and nothing else.
+  // It passes a set just when that has every isomer once, nothing else and no wrong caption.
   claim read_entries.calls.size <= 1
   claim if succeeds {
     any read_entries(_) returned entries {
-      result == if has_each_isomer_once(formula, entries) { 0 } else { 1 }
+      result
+        == if has_each_isomer_once(formula, entries) and has_right_captions(formula, entries) {
+          0
+        } else {
+          1
+        }
     }
   }
 

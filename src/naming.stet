@@ -1,7 +1,8 @@
 // IUPAC names, in the style that README.md gives.
 import ./chains { chains_from, is_hydroxyl, parent_chains }
 import ./group { Group, hydrogen }
-import ./molecule { Molecule }
+import ./molecule { Molecule, form_decides_sameness }
+import ./sameness { is_same }
 
 // For chains of 1 to 16 carbons.
 const stems: List<Text> = [
@@ -33,6 +34,15 @@ pub fn spellings_of(molecule: Molecule) -> List<Text> {
   }
 
   spellings
+}
+
+// A molecule gets the same name from any end, and with its branches in any order.
+pub proof fn one_name_for_each_molecule(a: Molecule, b: Molecule) {
+  require is_same(a, b)
+  claim name_of(a) == name_of(b)
+  claim spellings_of(a) == spellings_of(b)
+
+  form_decides_sameness(a, b)
 }
 
 fn parent_of(molecule: Molecule) -> Chain { preferred(parent_chains(molecule.standard()), :parent) }
