@@ -86,7 +86,7 @@ proof fn step_keeps_views(left: Group, a: Group, b: Group, c: Group) {
   top_associates(from_left, top(from_b, from_c), from_a)
 }
 
-proof fn move_keeps_standard_form(molecule: Molecule, move: Move) {
+pub proof fn move_keeps_standard_form(molecule: Molecule, move: Move) {
   claim standard_form(moved(molecule, move)) == standard_form(molecule)
 
   left = ranked(molecule.left)
