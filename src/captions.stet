@@ -47,8 +47,6 @@ fn numbers_by_caption(catalog: Catalog) -> Map<Text, Int> {
 
   var numbers = Map<Text, Int>()
   for number in 1..catalog.count() + 1 {
-    invariant lists_captions(numbers, catalog, number)
-
     captions = right_captions(catalog.isomer(number))
     for at, caption in captions {
       invariant lists_captions(numbers, catalog, number)

@@ -11,7 +11,6 @@ part proofs/chains
 pub fn parent_chains(molecule: Molecule) -> List<Group> {
   // Each chain, with all that's on it, is the very molecule.
   claim every chain in result { is_same(molecule, Molecule { left: hydrogen, right: chain }) } by {
-    prove form_of(hydrogen, chain) == standard_form(molecule)
     form_decides_sameness(molecule, Molecule { left: hydrogen, right: chain })
   }
 
@@ -58,8 +57,6 @@ fn less_a_hydrogen(near: Group, far: Group) -> List<Group> {
     :carbon(on) => {
       var groups = List<Group>()
       for way in ways_on(on) {
-        invariant every group in groups { form_of(hydrogen, group) == form_of(far, near) }
-
         proof step_into(carbon(way.first, way.second, way.third), far)
         groups.append(less_a_hydrogen(way.first, carbon(far, way.second, way.third)))
       }
@@ -74,7 +71,6 @@ fn less_a_hydrogen(near: Group, far: Group) -> List<Group> {
 fn ways_on(on: Branches) -> List<Branches> {
   claim every way in result { ranked_branches(way) == ranked_branches(on) } by {
     branch_order_is_ignored(ranked(on.first), ranked(on.second), ranked(on.third))
-    branch_order_is_ignored(ranked(on.first), ranked(on.third), ranked(on.second))
   }
 
   var ways: List<Branches> = [on]

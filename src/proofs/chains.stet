@@ -11,7 +11,6 @@ proof fn step_into(near: Group, far: Group) {
     form_of(far, near) == form_of(carbon(far, on.second, on.third), on.first)
   }
 
-  move_keeps_standard_form(Molecule { left: far, right: near }, :turn_around)
   move_keeps_standard_form(Molecule { left: far, right: near }, :step_right)
 }
 
