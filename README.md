@@ -39,7 +39,8 @@ Build it with `stet release -o out/isomers`.
 `check FORMULA FILE` reads the set from a file. It exits with 0 if the set has every isomer once,
 nothing else and no wrong caption, and otherwise with 1. Every command exits with 2 for a formula or
 a file that it can't use. The largest formula, C16H34O, has 251,275 isomers, and takes some seconds
-and 300 to 600 MB.
+and 300 to 600 MB. `--names` or a wrong caption adds some more seconds, and checking a set with all
+its captions can take half a minute and 700 MB.
 
 ## Writing a set
 Put one structure on each line. Blank lines are skipped, and a `#` that starts a line or follows a
@@ -58,7 +59,8 @@ space begins a note.
 ### Captions
 A line's first colon outside a note begins its caption, which runs to any note:
 `CC(C)C: 2-methylpropane # figure 2`. Spaces and invisible marks around it are ignored, and an empty
-caption is none. Captions are checked with or without `--names`, on repeats too, but not on mistakes.
+caption is none. Captions are checked with or without `--names`, on repeats too, but not on
+mistakes.
 
 A caption is right if it's the [name](#names), ignoring case, en dashes for hyphens, and the shape
 of brackets. An alcohol's locant may instead go before the stem: `2-Methyl-1-propanol`. Anything
@@ -142,7 +144,14 @@ These hold for every formula and molecule that the program can hold, in runs tha
 - **The verdict.** It says "Complete" if, and only if, every isomer is among the structures that
   were read. The isomers found missing are just those that aren't, and a structure is found to be a
   repeat just when an earlier one has its number. When `check` gives a verdict, it exits with 0 just
-  when those structures are every isomer once and nothing else.
+  when those structures are every isomer once and nothing else, and no caption is wrong.
+- **Names.** A molecule that was read gets the same name from any end, and with its branches in any
+  order. Every chain that's considered for the parent is, with all that's on it, the very molecule.
+  Choosing among the chains and spelling the name are only tested.
+- **Captions.** Whether a set is complete depends on its structures alone. A caption is found wrong
+  just when its structure is an isomer of the formula, and it doesn't match that molecule's name.
+  It's traced to an isomer that it does match, whenever there is one. What counts as a match, and
+  cutting a caption from its line, are only tested.
 - **Nothing is left out of a report.** Unless output fails, `draw` prints one entry for each number,
   in order. `check` prints a line for each structure that it read, an entry for each missing isomer,
   and then the verdict. What's in each of those lines and entries is only tested.
@@ -157,6 +166,12 @@ The tests compare the program with the models in test/, which share none of its 
   characters. It has to show the structure in its heading, with the right formula and every atom's
   proper bonds, and with any bond to an OH meeting the O. No two may be the same molecule, and there
   have to be as many as the published counts give.
+- **Names.** Every name that `draw --names` can print, for all 96 formulas, is read back into atoms
+  and bonds. It has to describe the structure in its heading, so no two isomers share one. It also
+  has to be the name from a model that tries every chain in both directions.
+- **Captions.** Generated captions mustn't change how a structure is read, or anything else in a
+  report. Each isomer with 5 carbons is given every caption of its formula, which has to be traced.
+  slow/every_caption.sh, which is run by hand, captions all of C16H34O and swaps half of them.
 - **The order.** In each of those listings, alcohols have to come before ethers, and longer chains
   first.
 - **Reading a line into atoms and branches.** The program and a model have to agree on every run of
@@ -177,8 +192,8 @@ The tests compare the program with the models in test/, which share none of its 
   get the same report with each kind of line ending, and a note or invisible characters around a
   structure mustn't change how it's read.
 - **The commands.** Passing values from one part to the next, and the number that `count` prints,
-  are tested by running the commands. All that `check` prints is compared with a model on generated
-  sets, and test/run.sh runs the largest formulas.
+  are tested by running the commands. All that `check` prints without names or captions is compared
+  with a model on generated sets, and test/run.sh and test/captions.sh run the largest formulas.
 
 ### Checked at run time
 That a command ends without a crash is tested and not proved. Sums and indexes that the compiler
