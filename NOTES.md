@@ -1,24 +1,28 @@
 # Notes
 
 ## Open questions about the spec
-- **Should a caption that only looks like the name be right?** The ticket lets off case, en dashes
-  and the shape of brackets, and nothing else. So a non-breaking hyphen, or a soft hyphen inside a
-  word, makes a caption wrong, though the report's two names then look alike.
+- **Should `--only ethers` number its ethers from 1?** The ticket only shows alcohols, which come
+  first anyway. The spec says that a molecule always gets the same number, so the ethers keep
+  theirs: those of C4H10O are isomers 5, 6 and 7.
 
 ## Rules that must always hold
 1. Every atom has exactly its proper number of bonds.
-2. The same molecule always gets the same number, from any end or branch, and condensed or not.
+2. The same molecule always gets the same number, from any end or branch, condensed or not, and with
+   or without `--only`.
 3. Two different molecules never get the same number.
-4. Every isomer of my formula is counted once, and nothing else is.
-5. My set is declared complete only when it contains every counted structure.
+4. Every isomer of my formula is counted once, and nothing else is. With `--only`, that's every
+   isomer of that kind.
+5. My set is declared complete just when it contains every counted structure.
 6. A drawing shows the very molecule that its number stands for.
-7. Every isomer that my set lacks is named and drawn.
+7. Every counted isomer that my set lacks is named and drawn.
 8. A structure is read with the atoms that I wrote. Only hydrogens are ever filled in, and none once
    a carbon shows one.
 9. A ring or a double bond is never passed as a chain.
 10. A name describes the very molecule that it's given to, so no two isomers share one.
 11. A molecule gets the same name however I write it, from every command.
 12. A caption never changes which isomer a structure is, or whether my set is complete.
+13. Every isomer with oxygen is an alcohol or an ether and never both, so the two counts add up to
+    the formula's.
 
 ## Other rules that a user would notice
 - A formula has 16 carbons at most. Each further one would multiply the isomers by 2.6, so a larger
@@ -27,7 +31,8 @@
   have isomers, so a count of 0 would mislead.
 - An isomer's number depends only on the formula, and never on the set. Alcohols come before
   ethers, and within each kind, longer carbon chains come first.
-- A formula with oxygen covers both alcohols and ethers, even if it's written as C4H9OH.
+- A formula with oxygen covers both alcohols and ethers, even if it's written as C4H9OH. Only
+  `--only` narrows it.
 - A formula's elements may be in any order and may be repeated. Symbols are case-sensitive.
 - A formula needs a carbon, so H2O and HCl are refused.
 - A line of a set ends at LF, CR LF, CR, a vertical tab, U+0085, U+2028 or U+2029, and so does its
@@ -49,10 +54,16 @@
 - An atom with the wrong bonds is reported at its symbol. If there are several, any one may be
   named. A bracket that begins a line and lacks no bond is reported as one bond too many on its
   first atom.
-- The report quotes a structure as it was written, and a mistake's position counts its characters.
+- The report quotes a structure or a wrong caption as it was written, and a mistake's position
+  counts its characters. But a control character or a direction mark is shown as U+FFFD, since it
+  could garble the terminal.
 - Alphabetical order compares locants as numbers, in the order written, so 2 comes before 10.
 - `name` reports every structure that it can't name, each on a line. Notes and captions belong to
   sets, so there they're mistakes.
 - A line with nothing before its colon is a mistake, and is quoted whole.
 - A `#` that touches a colon or a caption is part of the caption, since a note follows a space.
 - Only a locant that's in the name may go before the stem, so `1-ethanol` is a wrong caption.
+- The invisible marks that a caption may have are Unicode's default-ignorable characters. A soft
+  hyphen is one, so it can't stand for a hyphen. A no-break or thin space is a space.
+- With `--only`, a structure with another formula is reported for its formula, whatever its kind.
+- With `--only`, a wrong caption is still traced to an isomer of the other kind.
