@@ -62,10 +62,11 @@ A line's first colon outside a note begins its caption, which runs to any note:
 caption is none. Captions are checked with or without `--names`, on repeats too, but not on
 mistakes.
 
-A caption is right if it's the [name](#names), ignoring case, en dashes for hyphens, and the shape
-of brackets. An alcohol's locant may instead go before the stem: `2-Methyl-1-propanol`. Anything
-else is wrong, even a common name. It gets a line after the structure's, and the verdict counts it.
-If it would be right for another isomer of the formula, the line says which:
+A caption is right if it's the [name](#names), ignoring case, the shape of brackets, and soft hyphens
+and other invisible marks. An en dash, U+2010 and the non-breaking hyphen U+2011 count as hyphens.
+An alcohol's locant may instead go before the stem: `2-Methyl-1-propanol`. Anything else is wrong,
+even a common name or a space inside the name. It gets a line after the structure's, and the verdict
+counts it. If it would be right for another isomer of the formula, the line says which:
 
     Line 2: the caption should be 2-methylpropane, not Butane, which is isomer 1.
 

@@ -1,4 +1,5 @@
 // Compares a set's captions with its structures' names.
+import unicode
 import ./catalog { Catalog }
 import ./composition { has_formula }
 import ./entries { Entry }
@@ -70,13 +71,16 @@ fn right_captions(molecule: Molecule) -> List<Text> {
 // Removes the differences that don't make a caption wrong.
 fn plain(caption: Str) -> Text {
   var text = ""
-  for c in caption.chars { text.push_char(plain_char(c)) }
+  for c in caption.chars {
+    if not unicode.is_default_ignorable(c) { text.push_char(plain_char(c)) }
+  }
+
   text
 }
 
 fn plain_char(c: Char) -> Char {
   match c {
-    '–' => '-'
+    '–' | '\u{2010}' | '\u{2011}' => '-'  // an en dash, a hyphen and a non-breaking hyphen
     '[' | '{' => '('
     ']' | '}' => ')'
     else => c.lower_ascii()

@@ -17,6 +17,28 @@ test "case, en dashes and the shape of brackets are ignored" {
   )
 }
 
+test "typeset hyphens are hyphens" {
+  hyphen = each("\u{2010}", "\u{2011}")
+  expect fits(each("butan{hyphen}2{hyphen}ol", "2{hyphen}butanol"), "CC(O)CC")
+}
+
+// Whether the caption is right for 2-methylpropan-1-ol, with `extra` put in at byte `at`.
+fn fits_with(caption: Str, extra: Str, at: Int) -> Bool {
+  fits("{caption[..at]}{extra}{caption[at..]}", "CC(C)CO")
+}
+
+test "an invisible mark is ignored wherever it comes" {
+  caption = each("2-methylpropan-1-ol", "2-Methyl-1-propanol")
+  mark = each("\u{ad}", "\u{200b}", "\u{200d}", "\u{200e}", "\u{2060}", "\u{feff}", "\u{ad}\u{ad}")
+  for at in 0..=caption.size { expect fits_with(caption, mark, at) }
+}
+
+test "a space or one more hyphen is wrong anywhere inside a name" {
+  caption = each("2-methylpropan-1-ol", "2-Methyl-1-propanol")
+  extra = each(" ", "\t", "\u{a0}", "\u{2009}", "\u{202f}", "\u{ad} ", "\u{2010}", "\u{2011}")
+  for at in 1..caption.size { expect not fits_with(caption, extra, at) }
+}
+
 test "an alcohol's locant may go before the stem" {
   expect fits("2-butanol", "CC(O)CC")
   expect fits("2-Methyl-1-propanol", "CC(C)CO")
@@ -30,6 +52,8 @@ test "anything else is wrong" {
     ("2-methyl propane", "CC(C)C"),
     ("2-methylpropane.", "CC(C)C"),
     ("2—methylpropane", "CC(C)C"),
+    ("2\u{2012}methylpropane", "CC(C)C"),
+    ("2\u{ad}methylpropane", "CC(C)C"),
     ("₂-methylpropane", "CC(C)C"),
     ("butanol", "CCCCO"),
     ("3-butanol", "CC(O)CC"),

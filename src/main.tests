@@ -524,6 +524,35 @@ test "a common name is no isomer's caption" with scenarios {
   })
 }
 
+test "a typeset caption is read as it looks, and quoted as it was written" with scenarios {
+  input = """
+    CCCCC: pen\u{ad}tane
+    CC(C)CC: 2\u{2011}methyl\u{200b}butane
+    CC(C)(C)C: 2,2\u{2010}dimethyl\u{ad}propane
+    CCC(C)C: 2-methyl butane
+    C(CC)CC: 2\u{2011}methylbutane
+
+    """
+  expected = """
+    Line 1: CCCCC is isomer 1.
+    Line 2: CC(C)CC is isomer 2.
+    Line 3: CC(C)(C)C is isomer 3.
+    Line 4: CCC(C)C is a repeat of isomer 2, from line 2.
+    Line 4: the caption should be 2-methylbutane, not 2-methyl butane.
+    Line 5: C(CC)CC is a repeat of isomer 1, from line 1.
+    Line 5: the caption should be pentane, not 2\u{2011}methylbutane, which is isomer 2.
+
+    Complete: 3 of 3 isomers of C5H12, with 2 repeats, 0 mistakes and 2 wrong captions.
+
+    """
+  with_tool(() => {
+    expect run_command("check C5H12", input: input)
+      == CommandResult { exit_code: 1, stdout: expected }
+    expect run_command("check C4H10", input: "CC(C)C: bu\u{ad}ta\u{200b}ne").stdout
+      .contains("should be 2-methylpropane, not bu\u{ad}ta\u{200b}ne, which is isomer 1.\n")
+  })
+}
+
 fn counted(count: Int, noun: Str) -> Text { "{count} {noun}{if count == 1 { "" } else { "s" }}" }
 
 // What check has to print, given what draw prints. The models say which isomer each line is.
