@@ -67,3 +67,4 @@
   hyphen is one, so it can't stand for a hyphen. A no-break or thin space is a space.
 - With `--only`, a structure with another formula is reported for its formula, whatever its kind.
 - With `--only`, a wrong caption is still traced to an isomer of the other kind.
+- If `--only` is given twice, the last one counts, though a wrong word in either is refused.

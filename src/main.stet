@@ -7,30 +7,39 @@ import ./captions { has_right_captions }
 import ./catalog { Catalog }
 import ./entries { Entry, read_entry, split_at_line_breaks, trim_invisible }
 import ./formula { BadFormula, Formula, formula_text, parse_formula }
+import ./kind { Kind }
 import ./naming { name_of }
 import ./notation { parse_structure }
 import ./report
+import ./selection { NoneOfKind, Selection }
 
 // Counts, draws and names the ring-free isomers of a formula such as C6H14, C4H10O or C5H11Cl, and
 // checks a set of structures such as CC(C)CO, one on each line, from a file or standard input.
 type Command =
-  | count(formula: Text)                            // print how many isomers there are
+  | count(formula: Text, CountOptions)              // print how many isomers there are
   | draw(formula: Text, Options)                    // number and draw every isomer
   | check(formula: Text, file: cli.File?, Options)  // find repeats, omissions and wrong captions
   | name(structure: Structures)                     // print each structure's name
+
+// The last --only counts. It's a list so that a wrong word in an earlier one is still refused.
+data CountOptions {
+  only: List<Kind>,  // cover just one kind, the last given
+}
 
 data Options {
   names: Bool,  // put each isomer's name after its number
 }
 
 Command is cli.Cli
+CountOptions is cli.Cli { only as "--only KIND" }
 
 // One that begins with a dash is a mistake to report, and not an option.
 type Structures = List<cli.AnyText> where it.size > 0
 
 fn run(command: Command) -> u8 {
   match command {
-    :count(formula) => Console.print("{Catalog(parse_formula(formula)).count()}")
+    :count(formula, options) =>
+      Console.print("{Selection(parse_formula(formula), options.only.last()).count()}")
     :draw(formula, options) => report.print_isomers(Catalog(parse_formula(formula)), options.names)
     :check(formula, file, options) => return check(parse_formula(formula), file, options.names)
     :name(structures) => return print_names(structures)
@@ -114,6 +123,7 @@ fn main() -> u8 {
   run(command) catch failure {
     match failure {
       BadFormula(bad) => report_error("can't use that formula: {bad.reason}")
+      NoneOfKind(lack) => report_error("{lack.formula.text()} has no {lack.kind.name}")
       io.Error(e) => report_error("{e}")
     }
   }

@@ -15,6 +15,16 @@ test "count prints the number of isomers" with scenarios {
   })
 }
 
+test "count --only prints the number of that kind" with scenarios {
+  with_tool(() => {
+    expect run_command("count --only alcohols C5H12O") == CommandResult { stdout: "8\n" }
+    expect run_command("count --only ethers C6H14O") == CommandResult { stdout: "15\n" }
+    expect run_command("count C4H9OH --only=ethers") == CommandResult { stdout: "3\n" }
+    expect run_command("count --only ethers --only alcohols C4H10O")
+      == CommandResult { stdout: "4\n" }
+  })
+}
+
 test "draw numbers and draws every isomer" with scenarios {
   expected = """
     C4H10 has 2 isomers.
@@ -754,5 +764,30 @@ test "a bad formula or command line exits with 2" with scenarios {
     expect run_command("count").exit_code == 2
     expect run_command("name").exit_code == 2
     expect run_command("--help").stdout.contains("usage")
+  })
+}
+
+test "a formula with none of the kind is refused, and the kind is named" with scenarios {
+  (formula, kind) =
+    each(("CH4O", "ethers"), ("C4H10", "alcohols"), ("C4H10", "ethers"), ("C4H9Cl", "alcohols"))
+  with_tool(() => {
+    expect run_command("count --only {kind} {formula}")
+      == CommandResult { exit_code: 2, stderr: "isomers: {formula} has no {kind}\n" }
+  })
+}
+
+test "any other word after --only is refused" with scenarios {
+  word = each("alcohol", "ether", "Alcohols", "alkanes", "isomers", "alcohols,ethers", "''", "")
+  with_tool(() => {
+    refused = run_command("count C4H10O --only {word}")
+    expect refused.exit_code == 2 and refused.stdout.is_empty()
+    expect refused.stderr.contains("--only")
+
+    expect run_command("count C4H10O --only={word} --only ethers")
+      is CommandResult { exit_code: 2, .. }
+
+    // With no word, --only takes the formula, so the message is that there's no formula.
+    before = run_command("count --only {word} C4H10O")
+    expect before.exit_code == 2 and before.stdout.is_empty()
   })
 }

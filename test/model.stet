@@ -39,6 +39,13 @@ pub fn Graph.is_too_large(self) -> Bool {
   carbons > 16 or @symbols.size > carbons + 1
 }
 
+// "alcohol" if it has an OH, "ether" if it has an oxygen between two carbons, and else empty.
+pub fn Graph.kind(self) -> Text {
+  oxygen = @symbols.find("O") else return ""
+  if @hydrogens(oxygen) > 0 { return "alcohol" }
+  if @neighbors[oxygen].all(atom => @symbols[atom] == "C") { "ether" } else { "" }
+}
+
 // How many carbons are in the longest chain of carbons.
 pub fn Graph.longest_chain(self) -> Int {
   @atoms().map(atom => @chain_from(atom, none)).max() else 0
