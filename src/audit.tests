@@ -15,7 +15,7 @@ table Line          | text: Str        | number: Int {
 
 test "an audit agrees with a plain reading of the set" (lines: List<Line>) {
   entries = List.filled_by(lines.size, i => read_entry(i + 1, lines[i].text) else panic("blank"))
-  audit = Audit(Catalog(parse_formula("C5H12")), entries)
+  audit = Audit(Selection(parse_formula("C5H12"), none), entries)
   numbers = lines.map(line => line.number)
 
   expect audit.findings.size == lines.size

@@ -1,30 +1,35 @@
 // Compares a set's captions with its structures' names.
 import unicode
 import ./catalog { Catalog }
-import ./composition { has_formula }
 import ./entries { Entry }
 import ./formula { Formula }
+import ./kind { Kind }
 import ./molecule { Molecule }
 import ./naming { name_of, spellings_of }
+import ./selection { Selection, is_wanted }
 
 // `name` is what the caption should be. `other_isomer` is the number of one that it's right for.
 pub data WrongCaption { written: Text, name: Text, other_isomer: Int? }
 
-// The keys are positions in `entries`. A mistake's caption isn't checked.
-pub fn find_wrong_captions(catalog: Catalog, entries: [Entry]) -> Map<Int, WrongCaption> {
-  // A caption is reported just when it's on an isomer, and isn't right for it.
+// The keys are positions in `entries`. A mistake's caption isn't checked, but a wrong one is
+// traced to an isomer of either kind.
+pub fn find_wrong_captions(selection: Selection, entries: [Entry]) -> Map<Int, WrongCaption> {
+  // A caption is reported just when it's on a wanted isomer, and isn't right for it.
   claim every at: Int {
-    result.has(at) == (0 <= at < entries.size and is_miscaptioned(catalog.formula, entries[at]))
+    result.has(at)
+      == (0 <= at < entries.size
+        and is_miscaptioned(selection.catalog.formula, selection.only, entries[at]))
   }
 
   claim every at, found in result {
-    0 <= at < entries.size and corrects(found, catalog, entries[at])
+    0 <= at < entries.size and corrects(found, selection.catalog, entries[at])
   }
 
+  catalog = selection.catalog
   var wrong = Map<Int, WrongCaption>(), numbers = Map<Text, Int>()
   for at, entry in entries {
     invariant every i: Int {
-      wrong.has(i) == (0 <= i < at and is_miscaptioned(catalog.formula, entries[i]))
+      wrong.has(i) == (0 <= i < at and is_miscaptioned(catalog.formula, selection.only, entries[i]))
     }
 
     invariant every i, found in wrong { 0 <= i < at and corrects(found, catalog, entries[i]) }
@@ -32,7 +37,7 @@ pub fn find_wrong_captions(catalog: Catalog, entries: [Entry]) -> Map<Int, Wrong
 
     written = entry.caption else continue
     :molecule(molecule) = entry.structure else continue
-    if catalog.number_of(molecule) is none or is_right_for(written, molecule) { continue }
+    if not selection.has(molecule) or is_right_for(written, molecule) { continue }
 
     // Naming every isomer can take seconds, so it waits for the first wrong caption.
     if wrong.is_empty() { numbers = numbers_by_caption(catalog) }
@@ -87,14 +92,14 @@ fn plain_char(c: Char) -> Char {
   }
 }
 
-pub spec fn has_right_captions(formula: Formula, entries: [Entry]) -> Bool {
-  every entry in entries { not is_miscaptioned(formula, entry) }
+pub spec fn has_right_captions(formula: Formula, only: Kind?, entries: [Entry]) -> Bool {
+  every entry in entries { not is_miscaptioned(formula, only, entry) }
 }
 
-pub spec fn is_miscaptioned(formula: Formula, entry: Entry) -> Bool {
+pub spec fn is_miscaptioned(formula: Formula, only: Kind?, entry: Entry) -> Bool {
   entry.caption is some(caption)
     and entry.structure is :molecule(molecule)
-    and has_formula(molecule, formula)
+    and is_wanted(molecule, formula, only)
     and not is_right_for(caption, molecule)
 }
 

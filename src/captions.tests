@@ -67,18 +67,19 @@ test "anything else is wrong" {
   expect not fits(caption, structure)
 }
 
-fn wrong_caption_in(catalog: Catalog, line: Str) -> WrongCaption? {
-  find_wrong_captions(catalog, [read_entry(1, line) else panic("it isn't blank")]).get(0)
+fn wrong_caption_in(selection: Selection, line: Str) -> WrongCaption? {
+  find_wrong_captions(selection, [read_entry(1, line) else panic("it isn't blank")]).get(0)
 }
 
 test "each isomer's caption is wrong for every other, and is traced to its own" {
-  catalog = Catalog(parse_formula(formula_of(5, each(other_atoms))))
+  selection = Selection(parse_formula(formula_of(5, each(other_atoms))), none)
+  catalog = selection.catalog
   for shown in 1..=catalog.count() {
     (structure, name) = (structure_text(catalog.isomer(shown)), name_of(catalog.isomer(shown)))
     for meant in 1..=catalog.count() {
       for spelling in spellings_of(catalog.isomer(meant)) {
         written = spelling.upper_ascii().replace("-", "–").replace("(", "[").replace(")", "]")
-        expect wrong_caption_in(catalog, "{structure}: {written}")
+        expect wrong_caption_in(selection, "{structure}: {written}")
           == if meant == shown { none } else { WrongCaption { written, name, other_isomer: meant } }
       }
     }
@@ -87,6 +88,6 @@ test "each isomer's caption is wrong for every other, and is traced to its own" 
 
 test "a name from another formula, or with the wrong numbering, is no isomer's caption" {
   written = each("propan-1-ol", "1-chlorobutane", "butan-3-ol")
-  expect wrong_caption_in(Catalog(parse_formula("C4H10O")), "CCCCO: {written}")
+  expect wrong_caption_in(Selection(parse_formula("C4H10O"), none), "CCCCO: {written}")
     == WrongCaption { written, name: "butan-1-ol", other_isomer: none }
 }

@@ -9,6 +9,10 @@ pub table Kind | singular: Str {
   ethers       | "ether"
 }
 
+pub fn Kind.other(self) -> Kind {
+  if self is :alcohols { :ethers } else { :alcohols }
+}
+
 // Whether the molecule has an OH, for alcohols, or an oxygen between two carbons, for ethers.
 pub fn has_kind(molecule: Molecule, kind: Kind) -> Bool {
   shows_kind(molecule.left, molecule.right.element(), kind)

@@ -4,7 +4,6 @@ import scan
 import system
 import ./audit { Audit, has_each_isomer_once }
 import ./captions { has_right_captions }
-import ./catalog { Catalog }
 import ./entries { Entry, read_entry, split_at_line_breaks, trim_invisible }
 import ./formula { BadFormula, Formula, formula_text, parse_formula }
 import ./kind { Kind }
@@ -27,11 +26,13 @@ data CountOptions {
 }
 
 data Options {
-  names: Bool,  // put each isomer's name after its number
+  names: Bool,       // put each isomer's name after its number
+  only: List<Kind>,  // cover just one kind, the last given
 }
 
 Command is cli.Cli
 CountOptions is cli.Cli { only as "--only KIND" }
+Options is cli.Cli { only as "--only KIND" }
 
 // One that begins with a dash is a mistake to report, and not an option.
 type Structures = List<cli.AnyText> where it.size > 0
@@ -40,40 +41,44 @@ fn run(command: Command) -> u8 {
   match command {
     :count(formula, options) =>
       Console.print("{Selection(parse_formula(formula), options.only.last()).count()}")
-    :draw(formula, options) => report.print_isomers(Catalog(parse_formula(formula)), options.names)
-    :check(formula, file, options) => return check(parse_formula(formula), file, options.names)
+    :draw(formula, options) =>
+      report.print_isomers(Selection(parse_formula(formula), options.only.last()), options.names)
+    :check(formula, file, options) =>
+      return check(parse_formula(formula), options.only.last(), file, options.names)
     :name(structures) => return print_names(structures)
   }
 
   0
 }
 
-fn check(formula: Formula, file: cli.File?, shows_names: Bool) -> u8 {
-  // It passes a set just when that has every isomer once, nothing else and no wrong caption.
+fn check(formula: Formula, only: Kind?, file: cli.File?, shows_names: Bool) -> u8 {
+  // It passes a set just when that has each wanted isomer once, nothing else and no wrong caption.
   claim read_entries.calls.size <= 1
   claim if succeeds {
     any read_entries(_) returned entries {
       result
-        == if has_each_isomer_once(formula, entries) and has_right_captions(formula, entries) {
-          0
-        } else {
-          1
-        }
+        == if has_each_isomer_once(formula, only, entries)
+            and has_right_captions(formula, only, entries) {
+              0
+            } else {
+              1
+            }
     }
   }
 
-  // It prints one report, which is about that formula and that set.
+  // It prints one report, which is about that formula, that kind and that set.
   claim if succeeds { report.print_audit.calls.size == 1 }
-  claim before report.print_audit(catalog, entries, audit, _) {
-    catalog.formula == formula
+  claim before report.print_audit(selection, entries, audit, _) {
+    selection.catalog.formula == formula
+      and selection.only == only
       and last read_entries(_) returned entries
-      and last Audit.new(catalog, entries) returned audit
+      and last Audit.new(selection, entries) returned audit
   }
 
-  catalog = Catalog(formula)
+  selection = Selection(formula, only)
   entries = read_entries(io.reader_or_stdin(file?.path()))
-  audit = Audit(catalog, entries)
-  report.print_audit(catalog, entries, audit, shows_names)
+  audit = Audit(selection, entries)
+  report.print_audit(selection, entries, audit, shows_names)
   if audit.is_perfect() and audit.wrong_captions.is_empty() { 0 } else { 1 }
 }
 

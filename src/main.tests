@@ -1,5 +1,5 @@
 // These tests run the real main on a simulated machine.
-import server/scenarios { CommandResult, run_command }
+import server/scenarios { CommandResult, run_command, write_file }
 import /test/drawing_model { read_drawing }
 import /test/model { formula_of, other_atoms }
 import /test/structure_model { read_structure }
@@ -563,12 +563,111 @@ test "a typeset caption is read as it looks, and quoted as it was written" with 
   })
 }
 
+test "draw --only draws just that kind, and each keeps its number" with scenarios {
+  alcohols = """
+    C3H8O has 2 alcohols.
+
+    Isomer 1 (propan-1-ol): CCCO
+
+        CH3-CH2-CH2-OH
+
+    Isomer 2 (propan-2-ol): CC(O)C
+
+        CH3-CH-CH3
+            |
+            OH
+
+    """
+  with_tool(() => {
+    expect run_command("draw --only alcohols --names C3H8O") == CommandResult { stdout: alcohols }
+    expect run_command("draw --only ethers C2H6O")
+      == CommandResult { stdout: "C2H6O has 1 ether.\n\nIsomer 2: COC\n\n    CH3-O-CH3\n" }
+  })
+}
+
+test "check --only passes a set with every isomer of that kind" with scenarios {
+  expected = """
+    Line 1: (CH3)3COH is isomer 4.
+    Line 2: OCCCC is isomer 1.
+    Line 3: CH3CH(OH)C2H5 is isomer 2.
+    Line 4: (CH3)2CHCH2OH is isomer 3.
+
+    Complete: 4 of 4 alcohols of C4H10O, with 0 repeats and 0 mistakes.
+
+    """
+  with_tool(() => {
+    write_file("set.txt", "(CH3)3COH\nOCCCC\nCH3CH(OH)C2H5\n(CH3)2CHCH2OH\n")
+    expect run_command("check --only alcohols C4H10O set.txt") == CommandResult { stdout: expected }
+  })
+}
+
+test "an ether among the alcohols is a mistake each time it comes" with scenarios {
+  input = """
+    CCCCO: 1-butanol
+    CC(O)CC: butan-1-ol
+    CCOCC: diethyl ether
+    C2H5OC2H5
+    COCC
+    OC(C)CC
+    CC(C)CO
+
+    """
+  expected = """
+    Line 1: CCCCO is isomer 1.
+    Line 2: CC(O)CC is isomer 2.
+    Line 2: the caption should be butan-2-ol, not butan-1-ol, which is isomer 1.
+    Line 3: CCOCC is a mistake: it's an ether, not an alcohol.
+    Line 4: C2H5OC2H5 is a mistake: it's an ether, not an alcohol.
+    Line 5: COCC is a mistake: it's C3H8O, not C4H10O.
+    Line 6: OC(C)CC is a repeat of isomer 2, from line 2.
+    Line 7: CC(C)CO is isomer 3.
+
+    Missing isomer 4: CC(C)(O)C
+
+            OH
+            |
+        CH3-C---CH3
+            |
+            CH3
+
+    Incomplete: 3 of 4 alcohols of C4H10O, with 1 repeat, 3 mistakes and 1 wrong caption.
+
+    """
+  with_tool(() => {
+    expect run_command("check --only alcohols C4H10O", input: input)
+      == CommandResult { exit_code: 1, stdout: expected }
+  })
+}
+
+test "with --only, a wrong caption is still traced to the other kind" with scenarios {
+  expected = """
+    Line 1: COCC is isomer 3 (methoxyethane).
+    Line 1: the caption should be methoxyethane, not 2-propanol, which is isomer 2.
+    Line 2: CC(O)C is a mistake: it's an alcohol, not an ether.
+
+    Complete: 1 of 1 ether of C3H8O, with 0 repeats, 1 mistake and 1 wrong caption.
+
+    """
+  with_tool(() => {
+    expect run_command("check --only ethers --names C3H8O", input: "COCC: 2-propanol\nCC(O)C: x")
+      == CommandResult { exit_code: 1, stdout: expected }
+  })
+}
+
 fn counted(count: Int, noun: Str) -> Text { "{count} {noun}{if count == 1 { "" } else { "s" }}" }
 
-// What check has to print, given what draw prints. The models say which isomer each line is.
-fn expected_check(formula: Str, listing: Str, lines: [Line]) -> CommandResult {
+// What check has to print, given what draw prints without --only. The models say which isomer each
+// line is, and its kind. `noun` is "alcohol" or "ether" for a check with --only.
+fn expected_check(
+  formula: Str,
+  listing: Str,
+  lines: [Line],
+  noun: Str = "isomer",
+) -> CommandResult {
   isomers = listing.split_text("\nIsomer ").list()[1..]
-  keys = isomers.map(isomer => read_drawing(isomer.cut('\n').1 else "").key())
+  graphs = isomers.map(isomer => read_drawing(isomer.cut('\n').1 else ""))
+  keys = graphs.map(graph => graph.key())
+  is_wanted = graphs.map(graph => noun == "isomer" or graph.kind() == noun)
   var report = "", first_lines = Map<Int, Int>(), repeats = 0, mistakes = 0
   for i, line in lines {
     if line.text.is_empty() or line.text.starts_with("#") { continue }
@@ -586,7 +685,10 @@ fn expected_check(formula: Str, listing: Str, lines: [Line]) -> CommandResult {
       continue
     }
 
-    if first_lines.get(at) is some(first_line) {
+    if not is_wanted[at] {
+      report.add("a mistake: it's an {graphs[at].kind()}, not an {noun}.\n")
+      mistakes += 1
+    } else if first_lines.get(at) is some(first_line) {
       report.add("a repeat of isomer {at + 1}, from line {first_line}.\n")
       repeats += 1
     } else {
@@ -597,12 +699,13 @@ fn expected_check(formula: Str, listing: Str, lines: [Line]) -> CommandResult {
 
   if report.is_empty() { report.add("The set has no structures.\n") }
   for at, isomer in isomers {
-    if not first_lines.has(at) { report.add("\nMissing isomer {isomer}") }
+    if is_wanted[at] and not first_lines.has(at) { report.add("\nMissing isomer {isomer}") }
   }
 
-  is_complete = first_lines.size == isomers.size
+  wanted = is_wanted.count(is_so => is_so)
+  is_complete = first_lines.size == wanted
   report.add(if is_complete { "\nComplete: " } else { "\nIncomplete: " })
-  report.add("{first_lines.size} of {counted(isomers.size, "isomer")} of {formula}, ")
+  report.add("{first_lines.size} of {counted(wanted, noun)} of {formula}, ")
   report.add("with {counted(repeats, "repeat")} and {counted(mistakes, "mistake")}.\n")
   CommandResult {
     exit_code: if is_complete and repeats + mistakes == 0 { 0 } else { 1 },
@@ -628,6 +731,19 @@ test "check prints just what the models expect" (lines: List<Line>) with scenari
     for formula in ["C2H5I", "C3H8O", "C4H10O"] {
       expect run_command("check {formula}", input: lines.map(line => line.text).join("\n"))
         == expected_check(formula, run_command("draw {formula}").stdout, lines)
+    }
+  })
+}
+
+test "check --only prints just what the models expect" (lines: List<Line>) with scenarios {
+  input = lines.map(line => line.text).join("\n")
+  with_tool(() => {
+    for formula in ["C3H8O", "C4H10O"] {
+      listing = run_command("draw {formula}").stdout
+      for noun in ["alcohol", "ether"] {
+        expect run_command("check --only {noun}s {formula}", input: input)
+          == expected_check(formula, listing, lines, noun)
+      }
     }
   })
 }
@@ -768,26 +884,28 @@ test "a bad formula or command line exits with 2" with scenarios {
 }
 
 test "a formula with none of the kind is refused, and the kind is named" with scenarios {
+  command = each("count", "draw", "check")
   (formula, kind) =
     each(("CH4O", "ethers"), ("C4H10", "alcohols"), ("C4H10", "ethers"), ("C4H9Cl", "alcohols"))
   with_tool(() => {
-    expect run_command("count --only {kind} {formula}")
+    expect run_command("{command} --only {kind} {formula}", input: "CO")
       == CommandResult { exit_code: 2, stderr: "isomers: {formula} has no {kind}\n" }
   })
 }
 
 test "any other word after --only is refused" with scenarios {
+  command = each("count", "draw", "check")
   word = each("alcohol", "ether", "Alcohols", "alkanes", "isomers", "alcohols,ethers", "''", "")
   with_tool(() => {
-    refused = run_command("count C4H10O --only {word}")
+    refused = run_command("{command} C4H10O --only {word}")
     expect refused.exit_code == 2 and refused.stdout.is_empty()
     expect refused.stderr.contains("--only")
 
-    expect run_command("count C4H10O --only={word} --only ethers")
+    expect run_command("{command} C4H10O --only={word} --only ethers")
       is CommandResult { exit_code: 2, .. }
 
     // With no word, --only takes the formula, so the message is that there's no formula.
-    before = run_command("count --only {word} C4H10O")
+    before = run_command("{command} --only {word} C4H10O")
     expect before.exit_code == 2 and before.stdout.is_empty()
   })
 }

@@ -10,41 +10,43 @@ import ./entries { Entry }
 import ./formula { formula_text }
 import ./naming { name_of }
 import ./notation { structure_text }
+import ./selection { Selection }
 
 // Prints a heading and then each isomer. A long listing is never held in memory.
-pub fn print_isomers(catalog: Catalog, shows_names: Bool) fails io.Error {
+pub fn print_isomers(selection: Selection, shows_names: Bool) fails io.Error {
   claim if succeeds {
     io.printed()
-      == heading(catalog).bytes
-        + drawings("Isomer", catalog, range_list(1, catalog.count() + 1), shows_names)
+      == heading(selection).bytes
+        + drawings("Isomer", selection.catalog, selection.numbers, shows_names)
   }
 
   io.with_stdout(add => {
-    add(heading(catalog))
-    for number in 1..catalog.count() + 1 {
-      add(isomer_text("Isomer", catalog, number, shows_names))
+    add(heading(selection))
+    for number in selection.numbers {
+      add(isomer_text("Isomer", selection.catalog, number, shows_names))
     }
   })
 }
 
 // Prints a line for each entry, a drawing of each missing isomer, and last the verdict.
-pub fn print_audit(catalog: Catalog, entries: [Entry], audit: Audit, shows_names: Bool)
+pub fn print_audit(selection: Selection, entries: [Entry], audit: Audit, shows_names: Bool)
     fails io.Error {
   proved require audit.findings.size == entries.size
 
   // No caller can print a verdict that's untrue of these entries.
-  proved require audit.is_complete() == has_every_isomer(catalog.formula, entries)
+  proved require audit.is_complete()
+    == has_every_isomer(selection.catalog.formula, selection.only, entries)
 
   claim if succeeds {
     io.printed()
-      == entry_lines(entries, audit, catalog, shows_names)
-        + drawings("Missing isomer", catalog, audit.missing, shows_names)
-        + "\n{verdict(catalog, audit)}\n".bytes
+      == entry_lines(entries, audit, selection.catalog, shows_names)
+        + drawings("Missing isomer", selection.catalog, audit.missing, shows_names)
+        + "\n{verdict(selection, audit)}\n".bytes
   }
 
-  print_findings(entries, audit, catalog, shows_names)
-  print_missing(catalog, audit.missing, shows_names)
-  io.with_stdout(add => add("\n{verdict(catalog, audit)}\n"))
+  print_findings(entries, audit, selection.catalog, shows_names)
+  print_missing(selection.catalog, audit.missing, shows_names)
+  io.with_stdout(add => add("\n{verdict(selection, audit)}\n"))
 }
 
 fn print_findings(entries: [Entry], audit: Audit, catalog: Catalog, shows_names: Bool)
@@ -88,8 +90,14 @@ spec fn entry_lines(entries: [Entry], audit: Audit, catalog: Catalog, shows_name
     .flat_map(i => entry_text(entries, audit, i, catalog, shows_names).bytes)
 }
 
-fn heading(catalog: Catalog) -> Text {
-  "{catalog.formula.text()} has {catalog.count().with_noun("isomer", "isomers")}.\n"
+fn heading(selection: Selection) -> Text {
+  "{selection.catalog.formula.text()} has {count_text(selection)}.\n"
+}
+
+// Such as "7 isomers" or "1 ether".
+fn count_text(selection: Selection) -> Text {
+  kind = selection.only else return selection.count().with_noun("isomer", "isomers")
+  selection.count().with_noun(kind.singular, kind.name)
 }
 
 // An entry's line, and another if its caption is wrong.
@@ -125,6 +133,7 @@ fn finding_text(finding: Finding, catalog: Catalog, shows_names: Bool) -> Text {
       written = formula_text(element => molecule.count(element))
       "a mistake: it's {written}, not {catalog.formula.text()}"
     }
+    :other_kind(wanted) => "a mistake: it's an {wanted.other().singular}, not an {wanted.singular}"
     :unreadable(error) => mistake_text(error)
   }
 }
@@ -133,12 +142,11 @@ pub fn mistake_text(error: scan.ParseError) -> Text {
   "a mistake: at character {error.column}, {error.message}"
 }
 
-fn verdict(catalog: Catalog, audit: Audit) -> Text {
+fn verdict(selection: Selection, audit: Audit) -> Text {
   claim result.starts_with("Complete") == audit.is_complete()
 
   word = if audit.is_complete() { "Complete" } else { "Incomplete" }
-  found = (catalog.count() - audit.missing.size).with_commas()
-  isomers = catalog.count().with_noun("isomer", "isomers")
+  found = (selection.count() - audit.missing.size).with_commas()
   repeats = audit.repeats().with_noun("repeat", "repeats")
   mistakes = audit.mistakes().with_noun("mistake", "mistakes")
   captions = audit.wrong_captions.size.with_noun("wrong caption", "wrong captions")
@@ -148,7 +156,7 @@ fn verdict(catalog: Catalog, audit: Audit) -> Text {
     "{repeats}, {mistakes} and {captions}"
   }
 
-  "{word}: {found} of {isomers} of {catalog.formula.text()}, with {faults}."
+  "{word}: {found} of {count_text(selection)} of {selection.catalog.formula.text()}, with {faults}."
 }
 
 fn isomer_text(title: Str, catalog: Catalog, number: Int, shows_names: Bool) -> Text {
