@@ -7,10 +7,10 @@ import ./catalog {
 import ./composition { has_formula }
 import ./entries { Entry }
 import ./formula { Formula }
-import ./kind { Kind, has_kind }
+import ./kind { Kind, has_kind, is_of_kind, just_one_kind }
 import ./molecule { Molecule }
 import ./sameness { is_same }
-import ./selection { Selection, is_wanted }
+import ./selection { Selection, is_wanted, numbers_are_the_wanted }
 
 part proofs/audit
 
@@ -69,6 +69,7 @@ pub fn Audit.new(selection: Selection, entries: [Entry]) -> Audit {
     }
 
     finding = judge(selection, entry, first_lines)
+    prove is_right(finding, selection, entry, entries[..at])
     if finding is :first(number) { first_lines[number] = entry.line_number }
     findings.push(finding)
   }
@@ -86,10 +87,20 @@ pub fn Audit.new(selection: Selection, entries: [Entry]) -> Audit {
 }
 
 fn judge(selection: Selection, entry: Entry, first_lines: Map<Int, Int>) -> Finding {
+  claim match result {
+    :first(number) => shows_wanted(selection, entry, number) and not first_lines.has(number)
+    :repeat(number, line) =>
+      shows_wanted(selection, entry, number) and first_lines.get(number) == line
+    else => is_right(result, selection, entry, [])
+      and every number: Int { not shows_wanted(selection, entry, number) }
+  }
+
   match entry.structure {
     :unreadable(error) => :unreadable(error)
     :molecule(molecule) => {
       number = selection.catalog.number_of(molecule) else return :other_formula(molecule)
+      proof numbers_are_the_wanted(selection.catalog, selection.only, molecule)
+      proof just_one_kind(molecule, selection.catalog.formula)
       if selection.only is some(kind) and not has_kind(molecule, kind) { return :other_kind(kind) }
       if first_lines.get(number) is some(line) { :repeat(number, line) } else { :first(number) }
     }
@@ -143,6 +154,10 @@ spec fn shows(catalog: Catalog, entry: Entry, number: Int) -> Bool {
   entry.structure is :molecule(written) and catalog.number_for(written) == number
 }
 
+spec fn shows_wanted(selection: Selection, entry: Entry, number: Int) -> Bool {
+  selection.numbers.has(number) and shows(selection.catalog, entry, number)
+}
+
 spec fn has_number(catalog: Catalog, entries: [Entry], number: Int) -> Bool {
   any entry in entries { shows(catalog, entry, number) }
 }
@@ -154,19 +169,17 @@ spec fn is_on_line(catalog: Catalog, entries: [Entry], number: Int, line: Int) -
 spec fn is_right(finding: Finding, selection: Selection, entry: Entry, earlier: [Entry]) -> Bool {
   catalog = selection.catalog
   match finding {
-    :first(number) => selection.numbers.has(number)
-      and shows(catalog, entry, number)
-      and not has_number(catalog, earlier, number)
-    :repeat(number, line) => selection.numbers.has(number)
-      and shows(catalog, entry, number)
-      and is_on_line(catalog, earlier, number, line)
+    :first(number) =>
+      shows_wanted(selection, entry, number) and not has_number(catalog, earlier, number)
+    :repeat(number, line) =>
+      shows_wanted(selection, entry, number) and is_on_line(catalog, earlier, number, line)
     :other_formula(molecule) =>
       entry.structure == :molecule(molecule) and not has_formula(molecule, catalog.formula)
     :other_kind(wanted) => {
       selection.only == wanted
         and entry.structure is :molecule(written)
         and is_wanted(written, catalog.formula, wanted.other())
-        and not has_kind(written, wanted)
+        and not is_of_kind(written, wanted)
     }
     :unreadable(error) => entry.structure == :unreadable(error)
   }

@@ -20,12 +20,8 @@ pub fn print_isomers(selection: Selection, shows_names: Bool) fails io.Error {
         + drawings("Isomer", selection.catalog, selection.numbers, shows_names)
   }
 
-  io.with_stdout(add => {
-    add(heading(selection))
-    for number in selection.numbers {
-      add(isomer_text("Isomer", selection.catalog, number, shows_names))
-    }
-  })
+  io.with_stdout(add => add(heading(selection)))
+  print_drawings("Isomer", selection.catalog, selection.numbers, shows_names)
 }
 
 // Prints a line for each entry, a drawing of each missing isomer, and last the verdict.
@@ -45,7 +41,7 @@ pub fn print_audit(selection: Selection, entries: [Entry], audit: Audit, shows_n
   }
 
   print_findings(entries, audit, selection.catalog, shows_names)
-  print_missing(selection.catalog, audit.missing, shows_names)
+  print_drawings("Missing isomer", selection.catalog, audit.missing, shows_names)
   io.with_stdout(add => add("\n{verdict(selection, audit)}\n"))
 }
 
@@ -66,15 +62,13 @@ fn print_findings(entries: [Entry], audit: Audit, catalog: Catalog, shows_names:
   )
 }
 
-fn print_missing(catalog: Catalog, numbers: [Int], shows_names: Bool) fails io.Error {
+fn print_drawings(title: Str, catalog: Catalog, numbers: [Int], shows_names: Bool) fails io.Error {
   claim if succeeds {
-    io.printed() == drawings("Missing isomer", catalog, numbers, shows_names)
+    io.printed() == drawings(title, catalog, numbers, shows_names)
   }
 
   io.with_stdout(
-    add => for number in numbers {
-      add(isomer_text("Missing isomer", catalog, number, shows_names))
-    }
+    add => for number in numbers { add(isomer_text(title, catalog, number, shows_names)) }
   )
 }
 

@@ -14,6 +14,7 @@ proof fn numbers_stand_for_molecules(selection: Selection, entries: [Entry]) {
         and has_molecule(entries, molecule) == has_number(catalog, entries, number)
     }
   } by {
+    numbers_are_the_wanted(catalog, selection.only, molecule)
     number_stands_for(catalog, entries, molecule)
   }
 
@@ -58,6 +59,7 @@ proof fn first_means_new(selection: Selection, finding: Finding, entry: Entry, e
   catalog = selection.catalog
   if entry.structure is :molecule(written) {
     only_isomers_have_numbers(catalog, written)
+    numbers_are_the_wanted(catalog, selection.only, written)
     if has_formula(written, catalog.formula) { number_stands_for(catalog, earlier, written) }
   }
 }
