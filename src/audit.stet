@@ -1,9 +1,7 @@
 // Compares a set of structures with the isomers that are wanted.
 import scan
 import ./captions { WrongCaption, find_wrong_captions, has_right_captions }
-import ./catalog {
-  Catalog, every_number_has_an_isomer, one_number_for_each_molecule, only_isomers_have_numbers,
-}
+import ./catalog { Catalog, one_number_for_each_molecule, only_isomers_have_numbers }
 import ./composition { has_formula }
 import ./entries { Entry }
 import ./formula { Formula }

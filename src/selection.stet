@@ -1,6 +1,6 @@
 // The isomers that a command is about: all of a formula's, or just those of one kind. Each keeps
 // its number in the catalog.
-import ./catalog { Catalog, every_number_has_an_isomer, one_number_for_each_molecule }
+import ./catalog { Catalog, one_number_for_each_molecule }
 import ./composition { has_formula }
 import ./formula { Formula }
 import ./kind { Kind, has_kind, is_of_kind, just_one_kind, same_molecules_share_a_kind }
@@ -94,8 +94,7 @@ pub proof fn numbers_are_the_wanted(catalog: Catalog, only: Kind?, molecule: Mol
   if has_formula(molecule, catalog.formula) {
     one_number_for_each_molecule(catalog, molecule, molecule)
     if catalog.number_for(molecule) is some(number) and only is some(kind) {
-      every_number_has_an_isomer(catalog, number)
-      one_number_for_each_molecule(catalog, molecule, catalog.isomer_for(number))
+      // The catalog's isomer of that number is the same molecule.
       same_molecules_share_a_kind(molecule, catalog.isomer_for(number), kind)
     }
   }

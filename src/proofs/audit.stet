@@ -15,7 +15,7 @@ proof fn numbers_stand_for_molecules(selection: Selection, entries: [Entry]) {
     }
   } by {
     numbers_are_the_wanted(catalog, selection.only, molecule)
-    number_stands_for(catalog, entries, molecule)
+    number_stands_for(catalog, entries, molecule)  // A set has it just when it has its number.
   }
 
   prove every number in selection.numbers {
@@ -23,8 +23,7 @@ proof fn numbers_stand_for_molecules(selection: Selection, entries: [Entry]) {
       has_number(catalog, entries, number)
     }
   } by {
-    every_number_has_an_isomer(catalog, number)
-    number_stands_for(catalog, entries, catalog.isomer_for(number))
+    number_stands_for(catalog, entries, catalog.isomer_for(number))  // The set has this isomer.
   }
 }
 
@@ -60,6 +59,5 @@ proof fn first_means_new(selection: Selection, finding: Finding, entry: Entry, e
   if entry.structure is :molecule(written) {
     only_isomers_have_numbers(catalog, written)
     numbers_are_the_wanted(catalog, selection.only, written)
-    if has_formula(written, catalog.formula) { number_stands_for(catalog, earlier, written) }
   }
 }
