@@ -42,6 +42,21 @@ a file that it can't use. The largest formula, C16H34O, has 251,275 isomers, and
 and 300 to 600 MB. `--names` or a wrong caption adds some more seconds, and checking a set with all
 its captions can take half a minute and 700 MB.
 
+## Just the alcohols, or just the ethers
+`count`, `draw` and `check` take `--only alcohols` or `--only ethers`. An alcohol has an OH, and an
+ether has its oxygen between two carbons. Each isomer keeps the number that it has without `--only`,
+so the ethers' numbers follow the alcohols'.
+
+    $ printf '%s\n' 'COCC' 'CCCO' | out/isomers check --only ethers C3H8O
+    Line 1: COCC is isomer 3.
+    Line 2: CCCO is a mistake: it's an alcohol, not an ether.
+
+    Complete: 1 of 1 ether of C3H8O, with 0 repeats and 1 mistake.
+
+Only that kind is counted, drawn or found missing. A structure of the other kind is a mistake each
+time it comes, so its caption isn't checked. Any other word after `--only`, or a formula that has
+none of that kind, is refused with exit code 2.
+
 ## Writing a set
 Put one structure on each line. Blank lines are skipped, and a `#` that starts a line or follows a
 space begins a note.
@@ -142,20 +157,27 @@ These hold for every formula and molecule that the program can hold, in runs tha
   seen from a different end or with its branches in another order. src/sameness.stet defines that.
 - **The count.** Every molecule of the formula has a number from 1 to the count, every such number
   belongs to one, and a molecule of another formula has none.
-- **The verdict.** It says "Complete" if, and only if, every isomer is among the structures that
-  were read. The isomers found missing are just those that aren't, and a structure is found to be a
-  repeat just when an earlier one has its number. When `check` gives a verdict, it exits with 0 just
-  when those structures are every isomer once and nothing else, and no caption is wrong.
+- **Kinds.** Every isomer with oxygen is an alcohol or an ether and never both, from any end or
+  branch, so the two counts add up to the formula's. `--only` selects the number of each isomer of
+  that kind once, in order, and no other. A formula is found to have none just when that's so.
+- **The verdict.** With `--only`, "isomer" here means one of that kind, and the formula's other
+  isomers are found to be of the other kind. It says "Complete" if, and only if, every isomer is
+  among the structures that were read. The isomers found missing are just those that aren't, and a
+  structure is found to be a repeat just when an earlier one has its number. When `check` gives a
+  verdict, it exits with 0 just when those structures are every isomer once and nothing else, and no
+  caption is wrong.
 - **Names.** A molecule that was read gets the same name from any end, and with its branches in any
   order. Every chain that's considered for the parent is, with all that's on it, the very molecule.
   Choosing among the chains and spelling the name are only tested.
 - **Captions.** Whether a set is complete depends on its structures alone. A caption is found wrong
-  just when its structure is an isomer of the formula, and it doesn't match that molecule's name.
-  It's traced to an isomer that it does match, whenever there is one. What counts as a match, and
-  cutting a caption from its line, are only tested.
-- **Nothing is left out of a report.** Unless output fails, `draw` prints one entry for each number,
-  in order. `check` prints a line for each structure that it read, an entry for each missing isomer,
-  and then the verdict. What's in each of those lines and entries is only tested.
+  just when its structure is an isomer of the formula, of the kind that any `--only` asks for, and
+  it doesn't match that molecule's name. It's traced to an isomer of either kind that it does match,
+  whenever there is one. What counts as a match, and cutting a caption from its line, are only
+  tested.
+- **Nothing is left out of a report.** Unless output fails, `draw` prints one entry for each number
+  that's selected, in order. `check` prints a line for each structure that it read, an entry for
+  each missing isomer, and then the verdict. What's in each of those lines and entries is only
+  tested.
 - **Symbols and formulas.** Looking up a symbol gives the element that has that symbol, and a
   formula that's accepted has just the atoms that were counted in its text. The table of symbols,
   the counting, and building a line's atoms from its symbols are only tested.
@@ -172,9 +194,12 @@ The tests compare the program with the models in test/, which share none of its 
   has to be the name from a model that tries every chain in both directions.
 - **Captions.** Generated captions mustn't change how a structure is read, or anything else in a
   report. Each isomer with 5 carbons is given every caption of its formula, which has to be traced.
+  Invisible marks, spaces and extra hyphens are each tried at every place inside a name.
   slow/every_caption.sh, which is run by hand, captions all of C16H34O and swaps half of them.
 - **The order.** In each of those listings, alcohols have to come before ethers, and longer chains
   first.
+- **Kinds.** With 2 to 12 carbons and with 16, `draw --only` has to print just those entries of the
+  whole listing that show an OH, or just those that don't.
 - **Reading a line into atoms and branches.** The program and a model have to agree on every run of
   up to five of `C O Cl H 2 ( ) -`, on longer generated runs, on structures with a typing slip, and
   on small ones with 0 to 5 hydrogens on each atom. Every molecule of up to 6 carbons, with oxygen,
@@ -194,7 +219,8 @@ The tests compare the program with the models in test/, which share none of its 
   structure mustn't change how it's read.
 - **The commands.** Passing values from one part to the next, and the number that `count` prints,
   are tested by running the commands. All that `check` prints without names or captions is compared
-  with a model on generated sets, and test/run.sh and test/captions.sh run the largest formulas.
+  with a model on generated sets, with and without `--only`. test/run.sh, test/captions.sh and
+  test/kinds.sh run the largest formulas.
 
 ### Checked at run time
 That a command ends without a crash is tested and not proved. Sums and indexes that the compiler
