@@ -146,41 +146,41 @@ The name is then written like this:
 ### Proved
 These hold for every formula and molecule that the program can hold, in runs that don't crash.
 
-- **Bonds.** Every atom of a molecule has its proper number of bonds, because the type that holds a
-  molecule can't express anything else. Once a line has been read into atoms and branches, it's
-  refused just when an atom has too many bonds, or has too few and some carbon shows a hydrogen.
-  Otherwise the molecule has those atoms, joined as they were written. Only hydrogens are ever
-  added, and none if a carbon shows one.
-- **A bracket that begins a line.** Turning it round, to join by an atom that lacks a bond, neither
-  loses nor adds an atom. That it keeps its shape is only tested.
-- **Numbers.** Two molecules of the formula get the same number if, and only if, one is the other
-  seen from a different end or with its branches in another order. src/sameness.stet defines that.
+The proofs cover what's worked out between reading and printing. Reading the command line, finding
+a set's structures and captions, and turning a line into atoms and branches are only tested. So is
+what's printed, including every number, name and drawing, unless a rule below says otherwise.
+
+- **Bonds.** Every atom of a molecule has its proper number of bonds. Once a line has been read into
+  atoms and branches, it's refused just when an atom has too many bonds, or has too few while some
+  carbon shows a hydrogen. Otherwise the molecule has those atoms, joined in the same way. Only
+  hydrogens are ever added, and none if a carbon shows one.
+- **A bracket that begins a line.** Joining it by the atom that lacks a bond, as in `(CH3CH2)2O`,
+  neither loses nor adds an atom. That it keeps its shape is only tested.
+- **Numbers.** Two molecules of the formula get the same number just when one is the other, seen
+  from a different end or with its branches in another order. src/sameness.stet defines that.
 - **The count.** Every molecule of the formula has a number from 1 to the count, every such number
   belongs to one, and a molecule of another formula has none.
-- **Kinds.** Every isomer with oxygen is an alcohol or an ether and never both, from any end or
-  branch, so the two counts add up to the formula's. `--only` selects the number of each isomer of
-  that kind once, in order, and no other. A formula is found to have none just when that's so.
-- **The verdict.** With `--only`, "isomer" here means one of that kind, and the formula's other
-  isomers are found to be of the other kind. It says "Complete" if, and only if, every isomer is
-  among the structures that were read. The isomers found missing are just those that aren't, and a
-  structure is found to be a repeat just when an earlier one has its number. When `check` gives a
-  verdict, it exits with 0 just when those structures are every isomer once and nothing else, and no
-  caption is wrong.
-- **Names.** A molecule that was read gets the same name from any end, and with its branches in any
-  order. Every chain that's considered for the parent is, with all that's on it, the very molecule.
-  Choosing among the chains and spelling the name are only tested.
-- **Captions.** Whether a set is complete depends on its structures alone. A caption is found wrong
-  just when its structure is an isomer of the formula, of the kind that any `--only` asks for, and
-  it doesn't match that molecule's name. It's traced to an isomer of either kind that it does match,
-  whenever there is one. What counts as a match, and cutting a caption from its line, are only
-  tested.
-- **Nothing is left out of a report.** Unless output fails, `draw` prints one entry for each number
-  that's selected, in order. `check` prints a line for each structure that it read, an entry for
-  each missing isomer, and then the verdict. What's in each of those lines and entries is only
-  tested.
-- **Symbols and formulas.** Looking up a symbol gives the element that has that symbol, and a
-  formula that's accepted has just the atoms that were counted in its text. The table of symbols,
-  the counting, and building a line's atoms from its symbols are only tested.
+- **Kinds.** Every isomer with oxygen is an alcohol or an ether and never both, however it's
+  written, so the two counts add up to the formula's. `--only` picks each isomer of that kind once,
+  in order, and no other. It's refused for an allowed formula just when that has none of the kind.
+- **The verdict.** It begins with "Complete" just when every isomer is among the structures that
+  were read, whatever their captions. The missing isomers are just those that aren't. An isomer is a
+  repeat just when it has come before. A set passes, for exit code 0, just when it has every isomer
+  once, nothing else and no wrong caption. With `--only`, all this is about the isomers of that
+  kind, and one of the other kind is a mistake each time.
+- **Names.** A molecule gets the same name from any end, and with its branches in any order. Picking
+  out a parent chain doesn't change the molecule. That the name is the right one, and that no two
+  isomers share it, are only tested.
+- **Captions.** A caption on an isomer is found wrong just when it doesn't match that isomer's name.
+  One on a mistake never is. If a wrong caption matches another isomer of the formula, of either
+  kind, it's traced to such an isomer. What counts as a match is only tested.
+- **The parts of a report.** Unless output fails, `draw` prints an entry for each isomer that was
+  asked for, in order. `check` prints an entry for each structure that it read, one for each missing
+  isomer, and then the verdict. What's in an entry is only tested, and that includes the line about
+  a wrong caption.
+- **Symbols and formulas.** A symbol is read as the element that has it in the program's table. A
+  formula that's accepted has just the atoms that were counted in its text. That table, the
+  counting, and that no allowed formula is refused are only tested.
 
 ### Only tested
 The tests compare the program with the models in test/, which share none of its logic.
