@@ -155,6 +155,39 @@ test "a ring doesn't complete a set of chains" with scenarios {
   })
 }
 
+test "an aldehyde doesn't pass for an alcohol" with scenarios {
+  input = """
+    OHC-C-C: propan-1-ol
+    OHC(C)C
+    HOC(C)C
+    COCC
+    OHC-CH2-CH3
+    """
+  refusal = "a mistake: at character 1, OHC could be an aldehyde, so write HOC for an alcohol"
+  expected = """
+    Line 1: OHC-C-C is {refusal}.
+    Line 2: OHC(C)C is {refusal}.
+    Line 3: HOC(C)C is isomer 2.
+    Line 4: COCC is isomer 3.
+    Line 5: OHC-CH2-CH3 is a mistake: at character 3, this C has 2 bonds, but must have 4.
+
+    Missing isomer 1: CCCO
+
+        CH3-CH2-CH2-OH
+
+    Incomplete: 2 of 3 isomers of C3H8O, with 0 repeats and 3 mistakes.
+
+    """
+  with_tool(() => {
+    expect run_command("check C3H8O", input: input)
+      == CommandResult { exit_code: 1, stdout: expected }
+    expect run_command("name CCO OHC-C")
+      == CommandResult { exit_code: 2, stderr: "isomers: OHC-C is {refusal}\n" }
+    expect run_command("name HOCC OH-CC CCOH OHCH2CH3 OHC2H5")
+      == CommandResult { stdout: "ethanol\n".repeat(5) }
+  })
+}
+
 test "a number after a bracket is read only where hydrogens are written" with scenarios {
   input = """
     CCCC
