@@ -284,6 +284,29 @@ test "a double bond, a triple bond or a radical isn't filled in with hydrogens" 
   expect parse_structure(each("CH2CH2", "CHCH", "CH2O", "CH2CHCl", "CCH", "CH3CH2", "CH3C")) fails _
 }
 
+// The ways to write an aldehyde's group at the start of a line, and anywhere after it.
+const leading_aldehydes: List<Text> = [
+  "OHC", "OCH", "O=CH", "HCO", "HC(O)", "CHO", "(OHC)", "(CHO)",
+]
+
+const later_aldehydes: List<Text> = ["CHO", "CH=O", "CH(O)", "C(O)H", "C(H)O", "OHC"]
+
+// Each aldehyde is a chloride with that group in place of its Cl.
+test "no aldehyde is read as a chain, however it's written" {
+  (carbons, shows_hydrogens, bond) = (each(1..=5), each(false, true), each("", "-"))
+  for graph in all_graphs(symbols_of(carbons, "Cl")) {
+    for text in graph.atoms().flat_map(atom => spellings(graph, atom, none, shows_hydrogens)) {
+      aldehydes = if text.strip_prefix("Cl") is some(rest) {
+        leading_aldehydes.flat_map(group => ["{group}{bond}{rest}", "{group}({rest})"])
+      } else {
+        later_aldehydes.map(group => text.replace("Cl", bond + group))
+      }
+
+      for aldehyde in aldehydes { expect parse_structure(aldehyde) fails _ }
+    }
+  }
+}
+
 test "a number after a bracket needs a hydrogen on a carbon" {
   refusal = "a number after a bracket needs the hydrogens written"
   expect standard_text(each("C(C)4", "C(C)2C", "C(C)1CC(C)1", "C(C)2OH", "C(C)5", "C(C)4000000000"))

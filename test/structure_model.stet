@@ -20,6 +20,9 @@ fn read_as(text: Str, is_condensed: Bool) -> Graph? {
   has_repeat = text.split(')').list()[1..].any(after => after.skip(0, digits) > 0)
   if (has_repeat or is_condensed) and not is_exact { return none }
 
+  could_be_aldehyde = text.strip_prefix("OH") is some(rest) and cut_atom(rest) is some(("C", _, _))
+  if could_be_aldehyde and not is_exact { return none }
+
   for atom in 0..graph.symbols.size {
     free_bonds = graph.hydrogens(atom)
     if free_bonds < 0 or (free_bonds > 0 and is_exact) { return none }
