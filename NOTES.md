@@ -50,6 +50,8 @@
   would pass them off as ethane. So `CC(H)(Cl)C` is refused too, while `CCOH` is read.
 - Where no carbon shows a hydrogen, a number after a bracket is a mistake, reported at the first
   such number, and no condensed form is read.
+- `OHC` is only reported as a possible aldehyde if the structure could otherwise be read, with the
+  right bonds. But that comes before its formula or its kind, so `OHCCO` gets that reason too.
 - `C3H7` and the larger alkyl groups are mistakes, reported at their C and named in plain digits.
 - An atom with the wrong bonds is reported at its symbol. If there are several, any one may be
   named. A bracket that begins a line and lacks no bond is reported as one bond too many on its

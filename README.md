@@ -66,6 +66,9 @@ space begins a note.
 - Leave the hydrogens out, or write them after their atoms to have them checked as well:
   `CH3CH(CH3)CH2OH`. Once a hydrogen is written on any carbon, even as `C(H)` or `HC`, none may be
   left out.
+- Where no carbon shows a hydrogen, a structure can't begin with `OH` and then directly a carbon,
+  since that's also how an aldehyde is written. So `OHC-C`, `OHCC` and `OHC` are mistakes, even if
+  an alcohol is meant. `HOCC`, `OH-CC`, `CCOH` and `OHCH2CH3` are all ethanol.
 - A number after a bracket means that many branches on the same atom: `CH3C(CH3)2CH3`. It needs
   the hydrogens written, so `C(C)4` is a mistake.
 - A bond may be written as a dash or an en dash. The subscripts ₀ to ₉ are digits, here and in a
@@ -207,6 +210,8 @@ The tests compare the program with the models in test/, which share none of its 
   get the model's number.
 - **Rings.** Every structure of up to 5 carbons, with O, Cl or neither and no hydrogens, has to be
   refused once a number, or a ring's pair of numbers, is put anywhere in it.
+- **Aldehydes.** Each one with 2 to 6 carbons has to be refused, with its group written as `OHC`,
+  `CHO`, `C(O)H` and in several other ways, and the rest with or without hydrogens.
 - **Condensed formulas.** Each molecule of up to 6 carbons is condensed at random 100 times, and
   each isomer of C16H34O once, and has to keep its number. With a typing slip, a condensed formula
   has to be read as the model reads it. The model only tries the condensed forms on a line that it

@@ -28,11 +28,18 @@ pub fn parse_structure(text: Str) -> Molecule {
   plain = with_plain_digits(text).replace(en_dash, "-")
   input = scan.new(plain)
   first = read_atoms(input)
-  molecule_of(first) catch atom {
+  molecule = molecule_of(first) catch atom {
     found = atom.bonds.with_noun("bond", "bonds")
     message = "this {atom.element.symbol} has {found}, but must have {atom.element.bonds}"
     fail input.error_at(atom.offset, message)
   }
+
+  // Only a carbon's hydrogens would show whether this OHC has a double bond.
+  if plain.starts_with("OHC") and not plain.starts_with("OHCl") and not first.shows_hydrogens() {
+    fail input.error_at(0, "OHC could be an aldehyde, so write HOC for an alcohol")
+  }
+
+  molecule
 }
 
 // The condensed forms are only for a line that shows its hydrogens, and it takes a reading to tell.

@@ -284,6 +284,15 @@ test "a double bond, a triple bond or a radical isn't filled in with hydrogens" 
   expect parse_structure(each("CH2CH2", "CHCH", "CH2O", "CH2CHCl", "CCH", "CH3CH2", "CH3C")) fails _
 }
 
+test "OHC at the start needs a hydrogen on a carbon, and any other mistake comes first" {
+  expect standard_text(each("OHC", "OHCC", "OHC-C", "OHC(C)(C)C", "OHCCl", "OHCCOH"))
+    == "1: OHC could be an aldehyde, so write HOC for an alcohol"
+  expect standard_text(each("OH(CC)", "OH1CC", "O(H)CC", "OHC(H)2C(H)3")) == "CCO"
+  expect parse_structure("OHCl") succeeds
+  expect standard_text("OHC=C") == "4: only single bonds are allowed"
+  expect standard_text("OHC(C)(C)(C)C") == "3: this C has 5 bonds, but must have 4"
+}
+
 // The ways to write an aldehyde's group at the start of a line, and anywhere after it.
 const leading_aldehydes: List<Text> = [
   "OHC", "OCH", "O=CH", "HCO", "HC(O)", "CHO", "(OHC)", "(CHO)",
