@@ -80,6 +80,43 @@ test "a note ends at a carriage return, and hides nothing after it" with scenari
   })
 }
 
+test "a note ends at a page break, and hides nothing after it" with scenarios {
+  expected = """
+    Line 1: CCCC is isomer 1.
+    Line 2: CC(C)C is isomer 2.
+    Line 3: CCCC is a repeat of isomer 1, from line 1.
+
+    Complete: 2 of 2 isomers of C4H10, with 1 repeat and 0 mistakes.
+
+    """
+  with_tool(() => {
+    expect run_command("check C4H10", input: "CCCC\nCC(C)C # end\u{c}CCCC\n")
+      == CommandResult { exit_code: 1, stdout: expected }
+  })
+}
+
+test "a page break at either end of a line adds no line" with scenarios {
+  input = """
+    # page 1
+    \u{c}CCCCCl: 1-chlorobutane\u{c}CCC(Cl)C\u{c}\u{20}
+    \u{c}
+    CC(C)CCl\u{c}\u{c}CC(C)(C)Cl
+    \u{c}
+    """
+  expected = """
+    Line 2: CCCCCl is isomer 1.
+    Line 3: CCC(Cl)C is isomer 2.
+    Line 5: CC(C)CCl is isomer 3.
+    Line 6: CC(C)(C)Cl is isomer 4.
+
+    Complete: 4 of 4 isomers of C4H9Cl, with 0 repeats and 0 mistakes.
+
+    """
+  with_tool(() => {
+    expect run_command("check C4H9Cl", input: input) == CommandResult { stdout: expected }
+  })
+}
+
 test "check names repeats and mistakes, and draws what's missing" with scenarios {
   input = "# Propanols\nCCCO\n\nHOCH2CH2CH3  # figure 2\nCCO\nCC(=O)C\nCOCC\n"
   expected = """
