@@ -874,6 +874,47 @@ test "every line is checked, however the lines end" (lines: List<Line>) with sce
   })
 }
 
+table Piece  | text: Str   | is_visible: Bool {
+  structure  | "CC"        | true
+  caption    | ": ethane"  | true
+  note       | " # figure" | true
+  page_break | "\u{c}"     | false
+  space      | " \u{a0}"   | false
+  mark       | "\u{feff}"  | false
+}
+
+// Spells out what each page break stands for: the end of a line if it has something visible on both
+// sides, and otherwise a space.
+fn without_page_breaks(line: [Piece]) -> Text {
+  var text = "", start = 0
+  for at, piece in line {
+    if piece is not :page_break {
+      text.add(piece.text)
+    } else if line[start..at].any(p => p.is_visible) and line[at..].any(p => p.is_visible) {
+      text.add("\n")
+      start = at
+    } else {
+      text.add(" ")
+    }
+  }
+
+  text
+}
+
+test "every line is checked under its number, wherever the pages break" with scenarios {
+  var lines: List<List<Piece>> = [[]]
+  for _ in 0..5 {
+    lines = [[]] + lines.flat_map(line => Piece.all.map(piece => line + [piece]))
+  }
+
+  ending = each(line_endings)
+  input = lines.map(line => line.map(piece => piece.text).join("")).join(ending)
+  spelled_out = lines.map(line => without_page_breaks(line)).join("\n")
+  with_tool(() => {
+    expect run_command("check C2H6", input: input) == run_command("check C2H6", input: spelled_out)
+  })
+}
+
 test "an empty set is missing all that draw prints" with scenarios {
   formula = formula_of(7, each(other_atoms))
   with_tool(() => {
