@@ -37,6 +37,8 @@
 - A formula needs a carbon, so H2O and HCl are refused.
 - A line of a set ends at LF, CR LF, CR, a vertical tab, U+0085, U+2028 or U+2029, and so does its
   note.
+- Page breaks with nothing visible between them end just one line. A note counts as visible, so one
+  that's alone before or after a page break is a line of its own.
 - Spaces of any kind and invisible marks, such as a byte-order mark, are ignored around a structure,
   in a set or after `name`. Inside one, they're a mistake.
 - A line that can't be read, or has another formula, is a mistake. It stands for no isomer, and the

@@ -59,7 +59,9 @@ none of that kind, is refused with exit code 2.
 
 ## Writing a set
 Put one structure on each line. Blank lines are skipped, and a `#` that starts a line or follows a
-space begins a note.
+space begins a note. A page break (a form feed) in the middle of a line ends that line, with its
+caption or note. One with only spaces or invisible marks before it on its line, or only those after
+it, adds no line.
 
 - Write a chain of atoms, starting from any atom. Put each branch in round brackets, after the atom
   that it hangs from: `CC(C)CO`. A halogen in mid-chain is a branch too: `CC(Cl)C`.
@@ -221,7 +223,8 @@ The tests compare the program with the models in test/, which share none of its 
   allowed ones have to be accepted.
 - **Finding the structures in a set.** No proof says that every line is read. Generated sets have to
   get the same report with each kind of line ending, and a note or invisible characters around a
-  structure mustn't change how it's read.
+  structure mustn't change how it's read. Page breaks are tried at every place in short lines, and
+  have to leave each structure under its right line number.
 - **The commands.** Passing values from one part to the next, and the number that `count` prints,
   are tested by running the commands. All that `check` prints without names or captions is compared
   with a model on generated sets, with and without `--only`. test/run.sh, test/captions.sh and

@@ -11,7 +11,16 @@ pub data Entry { line_number: Int, text: Text, structure: Structure, caption: Te
 // `each_line` only knows LF and CR LF. Text from a drawing program or a word processor may also end
 // a line with CR alone, a vertical tab or one of Unicode's own line breaks.
 pub fn split_at_line_breaks(text: Str) -> List<Str> {
-  unicode.split_where(text, c => c is '\r' | '\u{b}' | '\u{85}' | '\u{2028}' | '\u{2029}')
+  unicode
+    .split_where(text, c => c is '\r' | '\u{b}' | '\u{85}' | '\u{2028}' | '\u{2029}')
+    .flat_map(line => split_at_page_breaks(line))
+}
+
+// A page break only ends a line between things that can be seen. Text from a PDF has one at the
+// start of each page's first line, and an editor doesn't count that as another line.
+fn split_at_page_breaks(line: Str) -> List<Str> {
+  parts = line.split('\u{c}').filter(part => not trim_invisible(part).is_empty())
+  if parts.is_empty() { [line] } else { parts }
 }
 
 // Returns none if the line is blank or only a note.
