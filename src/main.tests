@@ -633,6 +633,29 @@ test "a typeset caption is read as it looks, and quoted as it was written" with 
   })
 }
 
+test "a caption may have the fl ligature, a minus sign or any dash" with scenarios {
+  input = """
+    CCCCF: 1-\u{fb02}uorobutane
+    CC(F)CC: 2\u{2212}fluorobutane
+    CC(C)CF: 1\u{2014}\u{fb02}uoro\u{2012}2\u{2212}Methylpropane
+    CC(C)(C)F: 2\u{2212}\u{fb02}uorobutane
+    """
+  expected = """
+    Line 1: CCCCF is isomer 1.
+    Line 2: CC(F)CC is isomer 2.
+    Line 3: CC(C)CF is isomer 3.
+    Line 4: CC(C)(C)F is isomer 4.
+    Line 4: the caption should be 2-fluoro-2-methylpropane, not 2\u{2212}\u{fb02}uorobutane, which is isomer 2.
+
+    Complete: 4 of 4 isomers of C4H9F, with 0 repeats, 0 mistakes and 1 wrong caption.
+
+    """
+  with_tool(() => {
+    expect run_command("check C4H9F", input: input)
+      == CommandResult { exit_code: 1, stdout: expected }
+  })
+}
+
 test "draw --only draws just that kind, and each keeps its number" with scenarios {
   alcohols = """
     C3H8O has 2 alcohols.
