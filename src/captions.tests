@@ -1,7 +1,7 @@
 import ./entries { read_entry }
 import ./formula { parse_formula }
 import ./notation { parse_structure, structure_text }
-import /test/model { formula_of, other_atoms }
+import /test/model { formula_of, other_atoms, typeset_dashes, with_typeset_dashes }
 
 fn fits(caption: Str, structure: Str) -> Bool { is_right_for(caption, parse_structure(structure)) }
 
@@ -18,7 +18,7 @@ test "case, en dashes and the shape of brackets are ignored" {
 }
 
 test "typeset hyphens are hyphens" {
-  hyphen = each("\u{2010}", "\u{2011}")
+  hyphen = each(typeset_dashes)
   expect fits(each("butan{hyphen}2{hyphen}ol", "2{hyphen}butanol"), "CC(O)CC")
 }
 
@@ -35,7 +35,7 @@ test "an invisible mark is ignored wherever it comes" {
 
 test "a space or one more hyphen is wrong anywhere inside a name" {
   caption = each("2-methylpropan-1-ol", "2-Methyl-1-propanol")
-  extra = each(" ", "\t", "\u{a0}", "\u{2009}", "\u{202f}", "\u{ad} ", "\u{2010}", "\u{2011}")
+  extra = each(typeset_dashes + [" ", "\t", "\u{a0}", "\u{2009}", "\u{202f}", "\u{ad} "])
   for at in 1..caption.size { expect not fits_with(caption, extra, at) }
 }
 
@@ -51,8 +51,10 @@ test "anything else is wrong" {
     ("methylpropane", "CC(C)C"),
     ("2-methyl propane", "CC(C)C"),
     ("2-methylpropane.", "CC(C)C"),
-    ("2—methylpropane", "CC(C)C"),
-    ("2\u{2012}methylpropane", "CC(C)C"),
+    ("2\u{2015}methylpropane", "CC(C)C"),
+    ("2\u{2043}methylpropane", "CC(C)C"),
+    ("\u{fb01}uoroethane", "CCF"),
+    ("\u{fb02}luoroethane", "CCF"),
     ("2\u{ad}methylpropane", "CC(C)C"),
     ("₂-methylpropane", "CC(C)C"),
     ("butanol", "CCCCO"),
@@ -82,6 +84,21 @@ test "each isomer's caption is wrong for every other, and is traced to its own" 
         expect wrong_caption_in(selection, "{structure}: {written}")
           == if meant == shown { none } else { WrongCaption { written, name, other_isomer: meant } }
       }
+    }
+  }
+}
+
+test "a caption's dashes and ligature change nothing but how it's quoted" {
+  selection = Selection(parse_formula(formula_of(4, each(other_atoms))), none)
+  (first_dash, fl) = (each(0..typeset_dashes.size), each("fl", "\u{fb02}"))
+  isomers = selection.numbers.map(number => selection.catalog.isomer(number))
+  names = isomers.flat_map(isomer => spellings_of(isomer))
+  for structure in isomers.map(isomer => structure_text(isomer)) {
+    for caption in names + ["3-fluorobutane", "-fl-"] {
+      written = with_typeset_dashes(caption, first_dash).replace("fl", fl)
+      expect wrong_caption_in(selection, "{structure}: {written}")
+        == wrong_caption_in(selection, "{structure}: {caption}")
+          .map(wrong => WrongCaption { ..wrong, written })
     }
   }
 }

@@ -136,6 +136,30 @@ pub fn formula_of(carbons: Int, other: Str) -> Text {
   "{start}H{2 * carbons + if other is "" | "O" { 2 } else { 1 }}{other}"
 }
 
+// All that may be printed in place of a hyphen or a bond.
+pub const typeset_dashes: List<Text> = [
+  "\u{2010}",
+  "\u{2011}",
+  "\u{2012}",
+  "\u{2013}",
+  "\u{2014}",
+  "\u{2212}",
+]
+
+// Prints the text's dashes as each of those in turn, beginning at position `first` among them.
+pub fn with_typeset_dashes(text: Str, first: Int) -> Text {
+  var printed = ""
+  for at, part in text.split('-').list() {
+    if at > 0 {
+      printed.add(typeset_dashes[(first + at - 1) % typeset_dashes.size])
+    }
+
+    printed.add(part)
+  }
+
+  printed
+}
+
 pub fn with_subscripts(text: Str) -> Text {
   var printed = Text(text)
   for digit, subscript in "₀₁₂₃₄₅₆₇₈₉".char_list() {
