@@ -83,10 +83,11 @@ caption is none. Captions are checked with or without `--names`, on repeats too,
 mistakes.
 
 A caption is right if it's the [name](#names), ignoring case, the shape of brackets, and soft hyphens
-and other invisible marks. An en dash, U+2010 and the non-breaking hyphen U+2011 count as hyphens.
-An alcohol's locant may instead go before the stem: `2-Methyl-1-propanol`. Anything else is wrong,
-even a common name or a space inside the name. It gets a line after the structure's, and the verdict
-counts it. If it would be right for another isomer of the formula, the line says which:
+and other invisible marks. The hyphens and dashes U+2010 to U+2014 and the minus sign U+2212 count
+as hyphens, and the ligature U+FB02 counts as "fl". An alcohol's locant may instead go before the
+stem: `2-Methyl-1-propanol`. Anything else is wrong, even a common name or a space inside the name.
+It gets a line after the structure's, and the verdict counts it. If it would be right for another
+isomer of the formula, the line says which:
 
     Line 2: the caption should be 2-methylpropane, not Butane, which is isomer 1.
 
@@ -199,7 +200,8 @@ The tests compare the program with the models in test/, which share none of its 
   has to be the name from a model that tries every chain in both directions.
 - **Captions.** Generated captions mustn't change how a structure is read, or anything else in a
   report. Each isomer with 5 carbons is given every caption of its formula, which has to be traced.
-  Invisible marks, spaces and extra hyphens are each tried at every place inside a name.
+  Invisible marks, spaces and extra hyphens are each tried at every place inside a name. With 4
+  carbons, each kind of dash and the ligature may change nothing but how a caption is quoted.
   slow/every_caption.sh, which is run by hand, captions all of C16H34O and swaps half of them.
 - **The order.** In each of those listings, alcohols have to come before ethers, and longer chains
   first.

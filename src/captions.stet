@@ -1,12 +1,15 @@
 // Compares a set's captions with its structures' names.
 import unicode
 import ./catalog { Catalog }
+import ./dashes { is_typeset_dash }
 import ./entries { Entry }
 import ./formula { Formula }
 import ./kind { Kind }
 import ./molecule { Molecule }
 import ./naming { name_of, spellings_of }
 import ./selection { Selection, is_wanted }
+
+const fl_ligature: Char = '\u{fb02}'
 
 // `name` is what the caption should be. `other_isomer` is the number of one that it's right for.
 pub data WrongCaption { written: Text, name: Text, other_isomer: Int? }
@@ -77,15 +80,19 @@ fn right_captions(molecule: Molecule) -> List<Text> {
 fn plain(caption: Str) -> Text {
   var text = ""
   for c in caption.chars {
-    if not unicode.is_default_ignorable(c) { text.push_char(plain_char(c)) }
+    if c == fl_ligature {
+      text.add("fl")
+    } else if not unicode.is_default_ignorable(c) {
+      text.push_char(plain_char(c))
+    }
   }
 
   text
 }
 
 fn plain_char(c: Char) -> Char {
+  if is_typeset_dash(c) { return '-' }
   match c {
-    '–' | '\u{2010}' | '\u{2011}' => '-'  // an en dash, a hyphen and a non-breaking hyphen
     '[' | '{' => '('
     ']' | '}' => ')'
     else => c.lower_ascii()
