@@ -339,6 +339,33 @@ test "check quotes subscripts and en dashes as they were written" with scenarios
   })
 }
 
+test "a typeset dash is a bond, and is quoted as it was written" with scenarios {
+  input = """
+    CH3\u{2010}CH2\u{2010}O\u{2010}CH2\u{2010}CH3
+    H3C\u{2212}O\u{2212}(CH2)2\u{2212}CH3
+    (CH₃)₂\u{2014}CH\u{2011}O\u{2012}CH₃
+    CH3\u{2212}O\u{2212}CH\u{2212}CH2\u{2212}CH3
+    C\u{2014}C\u{2014}O\u{2013}C-C
+    """
+  written = input.lines()
+  expected = """
+    Line 1: {written[0]} is isomer 7.
+    Line 2: {written[1]} is isomer 5.
+    Line 3: {written[2]} is isomer 6.
+    Line 4: {written[3]} is a mistake: at character 7, this C has 3 bonds, but must have 4.
+    Line 5: {written[4]} is a repeat of isomer 7, from line 1.
+
+    Complete: 3 of 3 ethers of C4H10O, with 1 repeat and 1 mistake.
+
+    """
+  with_tool(() => {
+    expect run_command("check --only ethers C4H10O", input: input)
+      == CommandResult { exit_code: 1, stdout: expected }
+    expect run_command("name OH\u{2212}CC CH3\u{2014}O\u{2014}CH3")
+      == CommandResult { stdout: "ethanol\nmethoxymethane\n" }
+  })
+}
+
 test "check says what's wrong with a condensed formula" with scenarios {
   input = """
     C4H9OH
