@@ -2,7 +2,8 @@ import sim
 import ./catalog { Catalog }
 import ./formula { parse_formula }
 import /test/model {
-  Graph, all_graphs, formula_of, graph_of, other_atoms, symbols_of, with_subscripts,
+  Graph, all_graphs, formula_of, graph_of, other_atoms, symbols_of, typeset_dashes, with_subscripts,
+  with_typeset_dashes,
 }
 import /test/structure_model { read_structure }
 import /test/textbook { condensed_text }
@@ -89,7 +90,7 @@ test "subscript digits are digits, and an en dash is a dash" {
   expect standard_text(each("CH₃–CH(CH₃)₂", "CH3–CH(-CH₃)2")) == "CC(C)C"
   expect standard_text("CH₃–CH–CH₃") == "5: this C has 3 bonds, but must have 4"
   expect standard_text("C–C(C)₂") == "7: a number after a bracket needs the hydrogens written"
-  expect standard_text(each("CH₃—CH₃", "CH₃−CH₃", "CH₃³", "CH₃₊"))
+  expect standard_text(each("CH₃\u{2015}CH₃", "CH₃\u{2213}CH₃", "CH₃³", "CH₃₊"))
     == "4: expected an element, such as C, O or Cl"
 }
 
@@ -254,7 +255,9 @@ fn expect_model_agrees(text: Str) {
   expect (text, key) == (text, expected?.key())
 
   // As a book prints it, it's the same molecule, or the same mistake at the same character.
-  expect standard_text(with_subscripts(text).replace("-", "–")) == standard_text(text)
+  for first in 0..if text.has('-') { typeset_dashes.size } else { 1 } {
+    expect standard_text(with_typeset_dashes(with_subscripts(text), first)) == standard_text(text)
+  }
 }
 
 // Each _ stands for some hydrogens, or none.

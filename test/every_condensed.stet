@@ -1,7 +1,7 @@
 // Gives the built program, $PROGRAM, every isomer of the largest formula as a condensed formula.
 import exec
 import io
-import ./model { with_subscripts }
+import ./model { with_subscripts, with_typeset_dashes }
 import ./structure_model { read_structure }
 import ./textbook { condensed_text }
 
@@ -13,7 +13,13 @@ fn main() -> u8 {
     if not line.starts_with("Isomer ") { continue }
     graph = read_structure(line.cut_text(": ").1 else "") else panic("can't read {line}")
     text = condensed_text(graph, u64(set.size))
-    set.push(if set.size % 2 == 0 { text } else { with_subscripts(text).replace("-", "–") })
+    set.push(
+      if set.size % 2 == 0 {
+        text
+      } else {
+        with_typeset_dashes(with_subscripts(text), set.size / 2)
+      }
+    )
   }
 
   start = exec.Start { input_permit: exec.any_input() }
