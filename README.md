@@ -73,8 +73,8 @@ it, adds no line.
   an alcohol is meant. `HOCC`, `OH-CC`, `CCOH` and `OHCH2CH3` are all ethanol.
 - A number after a bracket means that many branches on the same atom: `CH3C(CH3)2CH3`. It needs
   the hydrogens written, so `C(C)4` is a mistake.
-- A bond may be written as a dash or an en dash. The subscripts ₀ to ₉ are digits, here and in a
-  formula: `CH₃–CH₂–OH`.
+- A bond may be written as `-`, as any of the hyphens and dashes U+2010 to U+2014, or as the minus
+  sign U+2212. The subscripts ₀ to ₉ are digits, here and in a formula: `CH₃–CH₂–OH`.
 
 ### Captions
 A line's first colon outside a note begins its caption, which runs to any note:
@@ -219,8 +219,8 @@ The tests compare the program with the models in test/, which share none of its 
 - **Condensed formulas.** Each molecule of up to 6 carbons is condensed at random 100 times, and
   each isomer of C16H34O once, and has to keep its number. With a typing slip, a condensed formula
   has to be read as the model reads it. The model only tries the condensed forms on a line that it
-  can't read without them, so they mustn't change what another line means. Subscripts and en dashes
-  have to give the same molecule, or the same mistake at the same character.
+  can't read without them, so they mustn't change what another line means. Subscripts and each
+  kind of dash have to give the same molecule, or the same mistake at the same character.
 - **Formulas.** Of those with up to 17 carbons, 37 hydrogens and two other elements, just the
   allowed ones have to be accepted.
 - **Finding the structures in a set.** No proof says that every line is read. Generated sets have to

@@ -2,6 +2,7 @@
 // from, as in CC(C)CO or CH3CH(CH3)CH2OH. README.md gives the condensed forms, such as (CH3)2CHOH.
 import scan
 import ./bonding { Atom, molecule_of }
+import ./dashes { with_plain_dashes }
 import ./element { Element, digits, read_count, read_element, with_plain_digits }
 import ./formula { max_carbons }
 import ./group { Group, hydrogen }
@@ -10,8 +11,6 @@ import ./molecule { Molecule }
 // The largest formula has this many atoms. A structure with more can't be an isomer, and stopping
 // there keeps a very long line from overflowing the stack.
 const max_atoms = 3 * max_carbons + 3
-
-const en_dash = "–"
 
 // These brackets lengthen the chain, and are never a branch.
 const link = "(CH2)"
@@ -25,7 +24,7 @@ const end_groups: List<Text> = ["OH", "CH3", ethyl]
 type Reader { input: scan.Scanner, is_condensed: Bool, atoms_read: Int = 0 }
 
 pub fn parse_structure(text: Str) -> Molecule {
-  plain = with_plain_digits(text).replace(en_dash, "-")
+  plain = with_plain_dashes(with_plain_digits(text))
   input = scan.new(plain)
   first = read_atoms(input)
   molecule = molecule_of(first) catch atom {
