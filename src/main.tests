@@ -251,6 +251,37 @@ test "a number after a bracket is read only where hydrogens are written" with sc
   })
 }
 
+test "the H of an OH doesn't change which mistake is reported" with scenarios {
+  input = """
+    C(C)1CC1OH
+    CC(C)2C=COH
+    CC(C)2C(C)99OH
+    HOC(C)1CC1
+    C=C(C)2OH
+    OHC(C)2C
+    CC=COH
+    C(H)3OH
+    """
+  refusal = "a number after a bracket needs the hydrogens written"
+  expected = """
+    Line 1: C(C)1CC1OH is a mistake: at character 5, {refusal}.
+    Line 2: CC(C)2C=COH is a mistake: at character 6, {refusal}.
+    Line 3: CC(C)2C(C)99OH is a mistake: at character 6, {refusal}.
+    Line 4: HOC(C)1CC1 is a mistake: at character 7, {refusal}.
+    Line 5: C=C(C)2OH is a mistake: at character 7, {refusal}.
+    Line 6: OHC(C)2C is a mistake: at character 7, {refusal}.
+    Line 7: CC=COH is a mistake: at character 3, only single bonds are allowed.
+    Line 8: C(H)3OH is isomer 1.
+
+    Complete: 1 of 1 isomer of CH4O, with 0 repeats and 7 mistakes.
+
+    """
+  with_tool(() => {
+    expect run_command("check CH4O", input: input)
+      == CommandResult { exit_code: 1, stdout: expected }
+  })
+}
+
 test "check reads branches without their brackets" with scenarios {
   input = """
     Cl(CH2)3CH3
