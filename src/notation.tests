@@ -328,6 +328,25 @@ test "a number after a bracket needs a hydrogen on a carbon" {
   expect standard_text("C(H)4") == "C"
 }
 
+// None of these has an H that could be a carbon's, or a number after a bracket.
+const bare_pieces: List<Text> = [
+  "C", "OH", "OH2", "Cl", "C1", "(", "(C)", "=", " ", "\n", "é", "C(C)(C)(C)(C)(C)",
+]
+
+test "with no H but an oxygen's, the first number after a bracket is the mistake that's reported" {
+  refusal = "a number after a bracket needs the hydrogens written"
+  pairs = bare_pieces.flat_map(first => bare_pieces.map(second => first + second))
+  runs = pairs + bare_pieces + ["", "C".repeat(100)]
+  start = each("", "HO", "HOH")
+  for before in runs {
+    opening = "{start}{before})"
+    for after in runs + ["C(C)99OH"] {
+      text = "{opening}2{after}"
+      expect (text, standard_text(text)) == (text, "{opening.char_count() + 1}: {refusal}")
+    }
+  }
+}
+
 // A number there may close a ring, lengthen the chain or count branches. With no hydrogens to tell
 // which, any reading could be a molecule that wasn't meant.
 test "a structure without hydrogens is refused with a number anywhere, or a ring's pair of them" {
