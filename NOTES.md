@@ -51,8 +51,8 @@
   `CH3CHOCH3CH3` are mistakes.
 - Partly written hydrogens are refused. `CH2CH2` and `C(H)2C(H)2` are ethene, and filling them in
   would pass them off as ethane. So `CC(H)(Cl)C` is refused too, while `CCOH` is read.
-- Where no carbon shows a hydrogen, a number after a bracket is a mistake, reported at the first
-  such number, and no condensed form is read.
+- Where no carbon shows a hydrogen, no condensed form is read. If a number after a bracket is the
+  mistake that's reported, it's the first such number.
 - `OHC` is only reported as a possible aldehyde if the structure could otherwise be read, with the
   right bonds. But that comes before its formula or its kind, so `OHCCO` gets that reason too.
 - `C3H7` and the larger alkyl groups are mistakes, reported at their C and named in plain digits.

@@ -72,7 +72,10 @@ it, adds no line.
   since that's also how an aldehyde is written. So `OHC-C`, `OHCC` and `OHC` are mistakes, even if
   an alcohol is meant. `HOCC`, `OH-CC`, `CCOH` and `OHCH2CH3` are all ethanol.
 - A number after a bracket means that many branches on the same atom: `CH3C(CH3)2CH3`. It needs
-  the hydrogens written, so `C(C)4` is a mistake.
+  the hydrogens written, so `C(C)4` is a mistake. The H of an `OH`, or of an `HO` that begins the
+  structure, is never a carbon's. With no other H, the first number after a bracket is the mistake
+  that's reported, whatever else is wrong. If a structure can't be read and has some other H, it may
+  be unclear whose that is, so any of its mistakes may be reported.
 - A bond may be written as `-`, as any of the hyphens and dashes U+2010 to U+2014, or as the minus
   sign U+2212. The subscripts ₀ to ₉ are digits, here and in a formula: `CH₃–CH₂–OH`.
 
@@ -213,7 +216,8 @@ The tests compare the program with the models in test/, which share none of its 
   any halogen or neither, is written from every atom with its branches in every order, and has to
   get the model's number.
 - **Rings.** Every structure of up to 5 carbons, with O, Cl or neither and no hydrogens, has to be
-  refused once a number, or a ring's pair of numbers, is put anywhere in it.
+  refused once a number, or a ring's pair of numbers, is put anywhere in it. With no H but an
+  oxygen's, a number after a bracket has to be the one reported, among many pairs of other mistakes.
 - **Aldehydes.** Each one with 2 to 6 carbons has to be refused, with its group written as `OHC`,
   `CHO`, `C(O)H` and in several other ways, and the rest with or without hydrogens.
 - **Condensed formulas.** Each molecule of up to 6 carbons is condensed at random 100 times, and

@@ -24,7 +24,9 @@ const end_groups: List<Text> = ["OH", "CH3", ethyl]
 type Reader { input: scan.Scanner, is_condensed: Bool, atoms_read: Int = 0 }
 
 pub fn parse_structure(text: Str) -> Molecule {
-  plain = with_plain_dashes(with_plain_digits(text))
+  // An LF is the same mistake as a space, but the scanner would count columns from 1 again after
+  // it.
+  plain = with_plain_dashes(with_plain_digits(text)).replace("\n", " ")
   input = scan.new(plain)
   first = read_atoms(input)
   molecule = molecule_of(first) catch atom {
@@ -43,25 +45,31 @@ pub fn parse_structure(text: Str) -> Molecule {
 
 // The condensed forms are only for a line that shows its hydrogens, and it takes a reading to tell.
 fn read_atoms(input: scan.Scanner) -> Atom {
+  // This can't wait for that reading, which may stop at another mistake.
+  if not may_show_hydrogens(input.text) { refuse_number_after_bracket(input) }
+
   if input.text.has('H') {
     first = read_line(input, is_condensed: true)
     if first.shows_hydrogens() { return first }
-  }
-
-  // Such a number may close a ring or lengthen the chain, and only hydrogens would show that.
-  if number_after_bracket(input.text) is some(offset) {
-    fail input.error_at(offset, "a number after a bracket needs the hydrogens written")
+    refuse_number_after_bracket(input)
   }
 
   read_line(input, is_condensed: false)
 }
 
-fn number_after_bracket(text: Str) -> Size? {
-  for at in 1..text.size {
-    if text[at - 1] == ')' and text[at].is_digit() { return at }
-  }
+// The H of an OH, or of an HO that begins the line, is never a carbon's. Any other may be.
+fn may_show_hydrogens(text: Str) -> Bool {
+  rest = if text.starts_with("HO") { text[1..] } else { text }
+  rest.count("H") > rest.count("OH")
+}
 
-  none
+// Such a number may close a ring or lengthen the chain, and only hydrogens would show that.
+fn refuse_number_after_bracket(input: scan.Scanner) {
+  for at in 1..input.text.size {
+    if input.text[at - 1] == ')' and input.text[at].is_digit() {
+      fail input.error_at(at, "a number after a bracket needs the hydrogens written")
+    }
+  }
 }
 
 fn read_line(input: scan.Scanner, is_condensed: Bool) -> Atom {

@@ -325,6 +325,7 @@ test "a number after a bracket needs a hydrogen on a carbon" {
     == "5: {refusal}"
   expect standard_text(each("C(C(C)2)2", "CCO(H)1")) == "7: {refusal}"
   expect standard_text(each("(C)2CO", "(C)2COH")) == "4: {refusal}"
+  expect standard_text(each("CC\nC(C)2", "CC\nC(C)2OH")) == "8: {refusal}"
   expect standard_text("C(H)4") == "C"
 }
 
