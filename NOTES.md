@@ -1,9 +1,7 @@
 # Notes
 
 ## Open questions about the spec
-- **Should `--only ethers` number its ethers from 1?** The ticket only shows alcohols, which come
-  first anyway. The spec says that a molecule always gets the same number, so the ethers keep
-  theirs: those of C4H10O are isomers 5, 6 and 7.
+None.
 
 ## Rules that must always hold
 1. Every atom has exactly its proper number of bonds.
@@ -32,6 +30,8 @@
   have isomers, so a count of 0 would mislead.
 - An isomer's number depends only on the formula, and never on the set. Alcohols come before
   ethers, and within each kind, longer carbon chains come first.
+- With `--only`, the ethers keep their numbers and don't start from 1. Those of C4H10O are isomers
+  5, 6 and 7.
 - A formula with oxygen covers both alcohols and ethers, even if it's written as C4H9OH. Only
   `--only` narrows it.
 - A formula's elements may be in any order and may be repeated. Symbols are case-sensitive.
