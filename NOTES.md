@@ -1,7 +1,10 @@
 # Notes
 
 ## Open questions about the spec
-None.
+- **Should the fl ligature count as "fl" inside a structure too?** The ticket makes it "fl" in a
+  caption and keeps other answers as they were, but also says that it changes nothing but the quoted
+  text. It only counts in a caption. A structure is a mistake with either, but the reason and the
+  position may differ.
 
 ## Rules that must always hold
 1. Every atom has exactly its proper number of bonds.
@@ -21,7 +24,8 @@ None.
 12. A caption never changes which isomer a structure is, or whether my set is complete.
 13. Every isomer with oxygen is an alcohol or an ether and never both, so the two counts add up to
     the formula's.
-14. Which dash I use, or whether a caption's "fl" is a ligature, changes nothing but the quoted text.
+14. Which dash I use, or whether a caption's "fl" is a ligature, changes nothing but the quoted
+    text.
 
 ## Other rules that a user would notice
 - A formula has 16 carbons at most. Each further one would multiply the isomers by 2.6, so a larger
@@ -70,8 +74,6 @@ None.
 - Only a locant that's in the name may go before the stem, so `1-ethanol` is a wrong caption.
 - The invisible marks that a caption may have are Unicode's default-ignorable characters. A soft
   hyphen is one, so it can't stand for a hyphen. A no-break or thin space is a space.
-- The fl ligature only counts as "fl" in a caption. In a structure it's a mistake, as "fl" is, but
-  the reason may differ.
 - With `--only`, a structure with another formula is reported for its formula, whatever its kind.
 - With `--only`, a wrong caption is still traced to an isomer of the other kind.
 - If `--only` is given twice, the last one counts, though a wrong word in either is refused.

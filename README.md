@@ -160,9 +160,10 @@ a set's structures and captions, and turning a line into atoms and branches are 
 what's printed, including every number, name and drawing, unless a rule below says otherwise.
 
 - **Bonds.** Every atom of a molecule has its proper number of bonds. Once a line has been read into
-  atoms and branches, it's refused just when an atom has too many bonds, or has too few while some
-  carbon shows a hydrogen. Otherwise the molecule has those atoms, joined in the same way. Only
-  hydrogens are ever added, and none if a carbon shows one.
+  atoms and branches, its bonds are refused just when an atom has too many, or has too few while
+  some carbon shows a hydrogen. Otherwise the molecule has those atoms, joined in the same way. Only
+  hydrogens are ever added, and none if a carbon shows one. Refusing an `OHC` that could be an
+  aldehyde comes after this, and is only tested.
 - **A bracket that begins a line.** Joining it by the atom that lacks a bond, as in `(CH3CH2)2O`,
   neither loses nor adds an atom. That it keeps its shape is only tested.
 - **Numbers.** Two molecules of the formula get the same number just when one is the other, seen
