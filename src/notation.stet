@@ -24,8 +24,7 @@ const end_groups: List<Text> = ["OH", "CH3", ethyl]
 type Reader { input: scan.Scanner, is_condensed: Bool, atoms_read: Int = 0 }
 
 pub fn parse_structure(text: Str) -> Molecule {
-  // An LF is the same mistake as a space, but the scanner would count columns from 1 again after
-  // it.
+  // An LF is the same mistake as a space, but it would restart the scanner's count of columns.
   plain = with_plain_dashes(with_plain_digits(text)).replace("\n", " ")
   input = scan.new(plain)
   first = read_atoms(input)
@@ -45,7 +44,7 @@ pub fn parse_structure(text: Str) -> Molecule {
 
 // The condensed forms are only for a line that shows its hydrogens, and it takes a reading to tell.
 fn read_atoms(input: scan.Scanner) -> Atom {
-  // This can't wait for that reading, which may stop at another mistake.
+  // That reading may stop at another mistake, so this comes first wherever the text alone tells.
   if not may_show_hydrogens(input.text) { refuse_number_after_bracket(input) }
 
   if input.text.has('H') {
