@@ -1,11 +1,5 @@
 # Notes
 
-## Open questions about the spec
-- **Should the fl ligature count as "fl" inside a structure too?** The ticket makes it "fl" in a
-  caption and keeps other answers as they were, but also says that it changes nothing but the quoted
-  text. It only counts in a caption. A structure is a mistake with either, but the reason and the
-  position may differ.
-
 ## Rules that must always hold
 1. Every atom has exactly its proper number of bonds.
 2. The same molecule always gets the same number, from any end or branch, condensed or not, and with
@@ -71,6 +65,7 @@
   sets, so there they're mistakes.
 - A line with nothing before its colon is a mistake, and is quoted whole.
 - A `#` that touches a colon or a caption is part of the caption, since a note follows a space.
+- The fl ligature counts as "fl" only in a caption.
 - Only a locant that's in the name may go before the stem, so `1-ethanol` is a wrong caption.
 - The invisible marks that a caption may have are Unicode's default-ignorable characters. A soft
   hyphen is one, so it can't stand for a hyphen. A no-break or thin space is a space.
