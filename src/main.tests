@@ -1,8 +1,7 @@
 // These tests run the real main on a simulated machine.
 import server/scenarios { CommandResult, run_command, write_file }
-import /test/drawing_model { read_drawing }
 import /test/model { formula_of, other_atoms }
-import /test/structure_model { read_structure }
+import /test/report_model { Expected, SetLine, counted, expected_check }
 
 fn with_tool(scene: fn()) {
   scenarios.run(main, autostart: false, files: [("butanes", "CC(C)C\nCCCC\n")], scene)
@@ -805,95 +804,27 @@ test "with --only, a wrong caption is still traced to the other kind" with scena
   })
 }
 
-fn counted(count: Int, noun: Str) -> Text { "{count} {noun}{if count == 1 { "" } else { "s" }}" }
-
-// What check has to print, given what draw prints without --only. The models say which isomer each
-// line is, and its kind. `noun` is "alcohol" or "ether" for a check with --only.
-fn expected_check(
-  formula: Str,
-  listing: Str,
-  lines: [Line],
-  noun: Str = "isomer",
-) -> CommandResult {
-  isomers = listing.split_text("\nIsomer ").list()[1..]
-  graphs = isomers.map(isomer => read_drawing(isomer.cut('\n').1 else ""))
-  keys = graphs.map(graph => graph.key())
-  is_wanted = graphs.map(graph => noun == "isomer" or graph.kind() == noun)
-  var report = "", first_lines = Map<Int, Int>(), repeats = 0, mistakes = 0
-  for i, line in lines {
-    if line.text.is_empty() or line.text.starts_with("#") { continue }
-    report.add("Line {i + 1}: {line.text} is ")
-    key = read_structure(line.text)?.key() else ""
-    at = keys.find(key) else {
-      problem = if line.formula.is_empty() {
-        line.problem
-      } else {
-        "it's {line.formula}, not {formula}"
-      }
-
-      report.add("a mistake: {problem}.\n")
-      mistakes += 1
-      continue
-    }
-
-    if not is_wanted[at] {
-      report.add("a mistake: it's an {graphs[at].kind()}, not an {noun}.\n")
-      mistakes += 1
-    } else if first_lines.get(at) is some(first_line) {
-      report.add("a repeat of isomer {at + 1}, from line {first_line}.\n")
-      repeats += 1
-    } else {
-      report.add("isomer {at + 1}.\n")
-      first_lines[at] = i + 1
-    }
-  }
-
-  if report.is_empty() { report.add("The set has no structures.\n") }
-  for at, isomer in isomers {
-    if is_wanted[at] and not first_lines.has(at) { report.add("\nMissing isomer {isomer}") }
-  }
-
-  wanted = is_wanted.count(is_so => is_so)
-  is_complete = first_lines.size == wanted
-  report.add(if is_complete { "\nComplete: " } else { "\nIncomplete: " })
-  report.add("{first_lines.size} of {counted(wanted, noun)} of {formula}, ")
-  report.add("with {counted(repeats, "repeat")} and {counted(mistakes, "mistake")}.\n")
-  CommandResult {
-    exit_code: if is_complete and repeats + mistakes == 0 { 0 } else { 1 },
-    stdout: report,
-  }
+fn as_result(expected: Expected) -> CommandResult {
+  CommandResult { exit_code: expected.exit_code, stdout: expected.report }
 }
 
-table Line        | text: Str      | formula: Str | problem: Str {
-  propanol        | "CCCO"         | "C3H8O"      | ""
-  turned_propanol | "HOCH2CH2CH3"  | "C3H8O"      | ""
-  isopropanol     | "OC(C)C"       | "C3H8O"      | ""
-  ether           | "CH3-O-CH2CH3" | "C3H8O"      | ""
-  butanol         | "CC(O)CC"      | "C4H10O"     | ""
-  diethyl_ether   | "O(CC)CC"      | "C4H10O"     | ""
-  iodoethane      | "ICC"          | "C2H5I"      | ""
-  ethene          | "CH2CH2"       | ""           | "at character 4, this C has 3 bonds, but must have 4"
-  blank           | ""             | ""           | ""
-  note            | "# CCCO"       | ""           | ""
-}
-
-test "check prints just what the models expect" (lines: List<Line>) with scenarios {
+test "check prints just what the models expect" (lines: List<SetLine>) with scenarios {
   with_tool(() => {
     for formula in ["C2H5I", "C3H8O", "C4H10O"] {
       expect run_command("check {formula}", input: lines.map(line => line.text).join("\n"))
-        == expected_check(formula, run_command("draw {formula}").stdout, lines)
+        == as_result(expected_check(formula, run_command("draw {formula}").stdout, lines))
     }
   })
 }
 
-test "check --only prints just what the models expect" (lines: List<Line>) with scenarios {
+test "check --only prints just what the models expect" (lines: List<SetLine>) with scenarios {
   input = lines.map(line => line.text).join("\n")
   with_tool(() => {
     for formula in ["C3H8O", "C4H10O"] {
       listing = run_command("draw {formula}").stdout
       for noun in ["alcohol", "ether"] {
         expect run_command("check --only {noun}s {formula}", input: input)
-          == expected_check(formula, listing, lines, noun)
+          == as_result(expected_check(formula, listing, lines, noun))
       }
     }
   })
@@ -920,7 +851,7 @@ fn without_captions(report: Str) -> Text {
     .replace("repeats, ", "repeats and ")
 }
 
-test "captions change nothing else in a report" (lines: List<(Line, Caption)>) with scenarios {
+test "captions change nothing else in a report" (lines: List<(SetLine, Caption)>) with scenarios {
   bare = lines.map(((line, _)) => line.text).join("\n")
   captioned = lines
     .map(((line, caption)) => if line is :blank { "" } else { "{line.text}:{caption.text}" })
@@ -943,9 +874,9 @@ test "captions change nothing else in a report" (lines: List<(Line, Caption)>) w
 
 const line_endings: List<Text> = ["\n", "\r\n", "\r", "\u{b}", "\u{85}", "\u{2028}", "\u{2029}"]
 
-test "every line is checked, however the lines end" (lines: List<Line>) with scenarios {
+test "every line is checked, however the lines end" (lines: List<SetLine>) with scenarios {
   with_tool(() => {
-    expected = expected_check("C3H8O", run_command("draw C3H8O").stdout, lines)
+    expected = as_result(expected_check("C3H8O", run_command("draw C3H8O").stdout, lines))
     for ending in line_endings {
       for note in ["", " # figure"] {
         input = lines.map(line => "{line.text}{note}{ending}").join("")
@@ -955,18 +886,18 @@ test "every line is checked, however the lines end" (lines: List<Line>) with sce
   })
 }
 
-table Piece  | text: Str   | is_visible: Bool {
-  structure  | "CC"        | true
-  caption    | ": ethane"  | true
-  note       | " # figure" | true
-  page_break | "\u{c}"     | false
-  space      | " \u{a0}"   | false
-  mark       | "\u{feff}"  | false
+table PagePiece | text: Str   | is_visible: Bool {
+  structure     | "CC"        | true
+  caption       | ": ethane"  | true
+  note          | " # figure" | true
+  page_break    | "\u{c}"     | false
+  space         | " \u{a0}"   | false
+  mark          | "\u{feff}"  | false
 }
 
 // Spells out what each page break stands for: the end of a line if it has something visible on both
 // sides, and otherwise a space.
-fn without_page_breaks(line: [Piece]) -> Text {
+fn without_page_breaks(line: [PagePiece]) -> Text {
   var text = "", start = 0
   for at, piece in line {
     if piece is not :page_break {
@@ -983,9 +914,9 @@ fn without_page_breaks(line: [Piece]) -> Text {
 }
 
 test "every line is checked under its number, wherever the pages break" with scenarios {
-  var lines: List<List<Piece>> = [[]]
+  var lines: List<List<PagePiece>> = [[]]
   for _ in 0..5 {
-    lines = [[]] + lines.flat_map(line => Piece.all.map(piece => line + [piece]))
+    lines = [[]] + lines.flat_map(line => PagePiece.all.map(piece => line + [piece]))
   }
 
   ending = each(line_endings)
@@ -1000,7 +931,7 @@ test "an empty set is missing all that draw prints" with scenarios {
   formula = formula_of(7, each(other_atoms))
   with_tool(() => {
     expect run_command("check {formula}", input: "")
-      == expected_check(formula, run_command("draw {formula}").stdout, [])
+      == as_result(expected_check(formula, run_command("draw {formula}").stdout, []))
   })
 }
 
