@@ -1,30 +1,46 @@
 // These tests run the real main on a simulated machine.
-import server/scenarios { CommandResult, run_command, write_file }
+import server/scenarios { CommandResult, run_command }
 import /test/model { formula_of, other_atoms }
-import /test/report_model { Expected, SetLine, counted, expected_check }
+import /test/report_model { SetLine, counted, expected_check }
 
-fn with_tool(scene: fn()) {
-  scenarios.run(main, autostart: false, files: [("butanes", "CC(C)C\nCCCC\n")], scene)
+with scenarios
+
+// Runs a test's only command. `stet test --thorough` damages the inputs of just a test's first
+// machine, so a test with several commands has to run them all inside one `with_tool`.
+fn run_tool(arguments: Str, input: [u8] = [], files: [(Str, [u8])] = []) -> CommandResult {
+  var ended = CommandResult {}
+  with_tool(files, () => { ended = run_command(arguments, input) })
+  ended
 }
 
-test "count prints the number of isomers" with scenarios {
-  with_tool(() => {
-    expect run_command("count C6H14") == CommandResult { stdout: "5\n" }
-    expect run_command("count C4H9OH") == CommandResult { stdout: "7\n" }
-  })
+fn with_tool(files: [(Str, [u8])] = [], scene: fn()) {
+  scenarios.run(main, autostart: false, files: files, scene)
 }
 
-test "count --only prints the number of that kind" with scenarios {
-  with_tool(() => {
-    expect run_command("count --only alcohols C5H12O") == CommandResult { stdout: "8\n" }
-    expect run_command("count --only ethers C6H14O") == CommandResult { stdout: "15\n" }
-    expect run_command("count C4H9OH --only=ethers") == CommandResult { stdout: "3\n" }
-    expect run_command("count --only ethers --only alcohols C4H10O")
-      == CommandResult { stdout: "4\n" }
-  })
+// The three ways for a command to end.
+fn passed(stdout: Str) -> CommandResult { CommandResult { stdout } }
+fn failed(stdout: Str) -> CommandResult { CommandResult { exit_code: 1, stdout } }
+
+fn refused(messages: [Text]) -> CommandResult {
+  CommandResult { exit_code: 2, stderr: messages.map(message => "isomers: {message}\n").join("") }
 }
 
-test "draw numbers and draws every isomer" with scenarios {
+test "count prints the number of isomers" {
+  (formula, count) = each(("C6H14", 5), ("C4H9OH", 7))
+  expect run_tool("count {formula}") == passed("{count}\n")
+}
+
+test "count --only prints the number of that kind" {
+  (arguments, count) = each(
+    ("--only alcohols C5H12O", 8),
+    ("--only ethers C6H14O", 15),
+    ("C4H9OH --only=ethers", 3),
+    ("--only ethers --only alcohols C4H10O", 4),
+  )
+  expect run_tool("count {arguments}") == passed("{count}\n")
+}
+
+test "draw numbers and draws every isomer" {
   expected = """
     C4H10 has 2 isomers.
 
@@ -39,12 +55,10 @@ test "draw numbers and draws every isomer" with scenarios {
             CH3
 
     """
-  with_tool(() => {
-    expect run_command("draw C4H10") == CommandResult { stdout: expected }
-  })
+  expect run_tool("draw C4H10") == passed(expected)
 }
 
-test "check passes a set with every isomer once" with scenarios {
+test "check passes a set with every isomer once" {
   expected = """
     Line 1: CC(C)C is isomer 2.
     Line 2: CCCC is isomer 1.
@@ -52,19 +66,17 @@ test "check passes a set with every isomer once" with scenarios {
     Complete: 2 of 2 isomers of C4H10, with 0 repeats and 0 mistakes.
 
     """
-  with_tool(() => {
-    expect run_command("check C4H10 butanes") == CommandResult { stdout: expected }
-    expect run_command("check C4H10", input: "\u{feff}CC(C)C\r\nCCCC")
-      == CommandResult { stdout: expected }
-
+  (command, input) = each(
+    ("check C4H10 butanes", ""),
+    ("check C4H10", "\u{feff}CC(C)C\r\nCCCC"),
     // These were pasted from a web page, and joined from two files with byte-order marks.
-    for input in ["CC(C)C\u{a0}\nCCCC\u{a0}# n\n\u{a0}", "\u{feff}CC(C)C\r\n\u{feff}CCCC\r\n"] {
-      expect run_command("check C4H10", input: input) == CommandResult { stdout: expected }
-    }
-  })
+    ("check C4H10", "CC(C)C\u{a0}\nCCCC\u{a0}# n\n\u{a0}"),
+    ("check C4H10", "\u{feff}CC(C)C\r\n\u{feff}CCCC\r\n"),
+  )
+  expect run_tool(command, input, files: [("butanes", "CC(C)C\nCCCC\n")]) == passed(expected)
 }
 
-test "a note ends at a carriage return, and hides nothing after it" with scenarios {
+test "a note ends at a carriage return, and hides nothing after it" {
   expected = """
     Line 1: CCC is isomer 1.
     Line 2: C(C)C is a repeat of isomer 1, from line 1.
@@ -73,13 +85,10 @@ test "a note ends at a carriage return, and hides nothing after it" with scenari
     Complete: 1 of 1 isomer of C3H8, with 1 repeat and 1 mistake.
 
     """
-  with_tool(() => {
-    expect run_command("check C3H8", input: "CCC # figure 1\rC(C)C # figure 2\nCCO\r")
-      == CommandResult { exit_code: 1, stdout: expected }
-  })
+  expect run_tool("check C3H8", "CCC # figure 1\rC(C)C # figure 2\nCCO\r") == failed(expected)
 }
 
-test "a note ends at a page break, and hides nothing after it" with scenarios {
+test "a note ends at a page break, and hides nothing after it" {
   expected = """
     Line 1: CCCC is isomer 1.
     Line 2: CC(C)C is isomer 2.
@@ -88,13 +97,10 @@ test "a note ends at a page break, and hides nothing after it" with scenarios {
     Complete: 2 of 2 isomers of C4H10, with 1 repeat and 0 mistakes.
 
     """
-  with_tool(() => {
-    expect run_command("check C4H10", input: "CCCC\nCC(C)C # end\u{c}CCCC\n")
-      == CommandResult { exit_code: 1, stdout: expected }
-  })
+  expect run_tool("check C4H10", "CCCC\nCC(C)C # end\u{c}CCCC\n") == failed(expected)
 }
 
-test "a page break at either end of a line adds no line" with scenarios {
+test "a page break at either end of a line adds no line" {
   input = """
     # page 1
     \u{c}CCCCCl: 1-chlorobutane\u{c}CCC(Cl)C\u{c}\u{20}
@@ -111,12 +117,10 @@ test "a page break at either end of a line adds no line" with scenarios {
     Complete: 4 of 4 isomers of C4H9Cl, with 0 repeats and 0 mistakes.
 
     """
-  with_tool(() => {
-    expect run_command("check C4H9Cl", input: input) == CommandResult { stdout: expected }
-  })
+  expect run_tool("check C4H9Cl", input) == passed(expected)
 }
 
-test "check names repeats and mistakes, and draws what's missing" with scenarios {
+test "check names repeats and mistakes, and draws what's missing" {
   input = "# Propanols\nCCCO\n\nHOCH2CH2CH3  # figure 2\nCCO\nCC(=O)C\nCOCC\n"
   expected = """
     Line 2: CCCO is isomer 1.
@@ -134,13 +138,10 @@ test "check names repeats and mistakes, and draws what's missing" with scenarios
     Incomplete: 2 of 3 isomers of C3H8O, with 1 repeat and 2 mistakes.
 
     """
-  with_tool(() => {
-    expect run_command("check C3H8O", input: input)
-      == CommandResult { exit_code: 1, stdout: expected }
-  })
+  expect run_tool("check C3H8O", input) == failed(expected)
 }
 
-test "check draws every isomer that's missing" with scenarios {
+test "check draws every isomer that's missing" {
   expected = """
     Line 1: CCCCC is isomer 1.
 
@@ -161,13 +162,10 @@ test "check draws every isomer that's missing" with scenarios {
     Incomplete: 1 of 3 isomers of C5H12, with 0 repeats and 0 mistakes.
 
     """
-  with_tool(() => {
-    expect run_command("check C5H12", input: "CCCCC")
-      == CommandResult { exit_code: 1, stdout: expected }
-  })
+  expect run_tool("check C5H12", "CCCCC") == failed(expected)
 }
 
-test "a ring doesn't complete a set of chains" with scenarios {
+test "a ring doesn't complete a set of chains" {
   input = """
     C(C)1CC(C)1
     CC(C)CC
@@ -185,13 +183,13 @@ test "a ring doesn't complete a set of chains" with scenarios {
     Incomplete: 2 of 3 isomers of C5H12, with 0 repeats and 1 mistake.
 
     """
-  with_tool(() => {
-    expect run_command("check C5H12", input: input)
-      == CommandResult { exit_code: 1, stdout: expected }
-  })
+  expect run_tool("check C5H12", input) == failed(expected)
 }
 
-test "an aldehyde doesn't pass for an alcohol" with scenarios {
+const aldehyde_mistake =
+  "a mistake: at character 1, OHC could be an aldehyde, so write HOC for an alcohol"
+
+test "an aldehyde doesn't pass for an alcohol" {
   input = """
     OHC-C-C: propan-1-ol
     OHC(C)C
@@ -199,10 +197,9 @@ test "an aldehyde doesn't pass for an alcohol" with scenarios {
     COCC
     OHC-CH2-CH3
     """
-  refusal = "a mistake: at character 1, OHC could be an aldehyde, so write HOC for an alcohol"
   expected = """
-    Line 1: OHC-C-C is {refusal}.
-    Line 2: OHC(C)C is {refusal}.
+    Line 1: OHC-C-C is {aldehyde_mistake}.
+    Line 2: OHC(C)C is {aldehyde_mistake}.
     Line 3: HOC(C)C is isomer 2.
     Line 4: COCC is isomer 3.
     Line 5: OHC-CH2-CH3 is a mistake: at character 3, this C has 2 bonds, but must have 4.
@@ -214,17 +211,18 @@ test "an aldehyde doesn't pass for an alcohol" with scenarios {
     Incomplete: 2 of 3 isomers of C3H8O, with 0 repeats and 3 mistakes.
 
     """
-  with_tool(() => {
-    expect run_command("check C3H8O", input: input)
-      == CommandResult { exit_code: 1, stdout: expected }
-    expect run_command("name CCO OHC-C")
-      == CommandResult { exit_code: 2, stderr: "isomers: OHC-C is {refusal}\n" }
-    expect run_command("name HOCC OH-CC CCOH OHCH2CH3 OHC2H5")
-      == CommandResult { stdout: "ethanol\n".repeat(5) }
-  })
+  expect run_tool("check C3H8O", input) == failed(expected)
 }
 
-test "a number after a bracket is read only where hydrogens are written" with scenarios {
+test "name refuses what could be an aldehyde" {
+  expect run_tool("name CCO OHC-C") == refused(["OHC-C is {aldehyde_mistake}"])
+}
+
+test "name reads an alcohol that can't be an aldehyde" {
+  expect run_tool("name HOCC OH-CC CCOH OHCH2CH3 OHC2H5") == passed("ethanol\n".repeat(5))
+}
+
+test "a number after a bracket is read only where hydrogens are written" {
   input = """
     CCCC
     C(C)2C
@@ -244,13 +242,10 @@ test "a number after a bracket is read only where hydrogens are written" with sc
     Complete: 2 of 2 isomers of C4H10, with 2 repeats and 2 mistakes.
 
     """
-  with_tool(() => {
-    expect run_command("check C4H10", input: input)
-      == CommandResult { exit_code: 1, stdout: expected }
-  })
+  expect run_tool("check C4H10", input) == failed(expected)
 }
 
-test "the H of an OH doesn't change which mistake is reported" with scenarios {
+test "the H of an OH doesn't change which mistake is reported" {
   input = """
     C(C)1CC1OH
     CC(C)2C=COH
@@ -275,13 +270,10 @@ test "the H of an OH doesn't change which mistake is reported" with scenarios {
     Complete: 1 of 1 isomer of CH4O, with 0 repeats and 7 mistakes.
 
     """
-  with_tool(() => {
-    expect run_command("check CH4O", input: input)
-      == CommandResult { exit_code: 1, stdout: expected }
-  })
+  expect run_tool("check CH4O", input) == failed(expected)
 }
 
-test "check reads branches without their brackets" with scenarios {
+test "check reads branches without their brackets" {
   input = """
     Cl(CH2)3CH3
     CH3CHClC2H5
@@ -301,13 +293,10 @@ test "check reads branches without their brackets" with scenarios {
     Complete: 4 of 4 isomers of C4H9Cl, with 2 repeats and 0 mistakes.
 
     """
-  with_tool(() => {
-    expect run_command("check C4H9Cl", input: input)
-      == CommandResult { exit_code: 1, stdout: expected }
-  })
+  expect run_tool("check C4H9Cl", input) == failed(expected)
 }
 
-test "check knows a condensed formula for a repeat" with scenarios {
+test "check knows a condensed formula for a repeat" {
   input = """
     CCOCC
     (CH3CH2)2O
@@ -337,13 +326,10 @@ test "check knows a condensed formula for a repeat" with scenarios {
     Complete: 7 of 7 isomers of C4H10O, with 3 repeats and 1 mistake.
 
     """
-  with_tool(() => {
-    expect run_command("check C4H10O", input: input)
-      == CommandResult { exit_code: 1, stdout: expected }
-  })
+  expect run_tool("check C4H10O", input) == failed(expected)
 }
 
-test "check quotes subscripts and en dashes as they were written" with scenarios {
+test "check quotes subscripts and en dashes as they were written" {
   input = """
     CH₃–(CH₂)₄–CH₃
     (CH₃)₂CH(CH₂)₂CH₃
@@ -363,13 +349,10 @@ test "check quotes subscripts and en dashes as they were written" with scenarios
     Complete: 5 of 5 isomers of C6H14, with 0 repeats and 1 mistake.
 
     """
-  with_tool(() => {
-    expect run_command("check C₆H₁₄", input: input)
-      == CommandResult { exit_code: 1, stdout: expected }
-  })
+  expect run_tool("check C₆H₁₄", input) == failed(expected)
 }
 
-test "a typeset dash is a bond, and is quoted as it was written" with scenarios {
+test "a typeset dash is a bond, and is quoted as it was written" {
   input = """
     CH3\u{2010}CH2\u{2010}O\u{2010}CH2\u{2010}CH3
     H3C\u{2212}O\u{2212}(CH2)2\u{2212}CH3
@@ -388,15 +371,15 @@ test "a typeset dash is a bond, and is quoted as it was written" with scenarios 
     Complete: 3 of 3 ethers of C4H10O, with 1 repeat and 1 mistake.
 
     """
-  with_tool(() => {
-    expect run_command("check --only ethers C4H10O", input: input)
-      == CommandResult { exit_code: 1, stdout: expected }
-    expect run_command("name OH\u{2212}CC CH3\u{2014}O\u{2014}CH3")
-      == CommandResult { stdout: "ethanol\nmethoxymethane\n" }
-  })
+  expect run_tool("check --only ethers C4H10O", input) == failed(expected)
 }
 
-test "check says what's wrong with a condensed formula" with scenarios {
+test "name reads a typeset dash as a bond" {
+  expect run_tool("name OH\u{2212}CC CH3\u{2014}O\u{2014}CH3")
+    == passed("ethanol\nmethoxymethane\n")
+}
+
+test "check says what's wrong with a condensed formula" {
   input = """
     C4H9OH
     CH3OC3H7
@@ -436,13 +419,10 @@ test "check says what's wrong with a condensed formula" with scenarios {
     Incomplete: 6 of 7 isomers of C4H10O, with 0 repeats and 6 mistakes.
 
     """
-  with_tool(() => {
-    expect run_command("check C4H10O", input: input)
-      == CommandResult { exit_code: 1, stdout: expected }
-  })
+  expect run_tool("check C4H10O", input) == failed(expected)
 }
 
-test "check passes a set that's copied from a textbook" with scenarios {
+test "check passes a set that's copied from a textbook" {
   input = """
     CH3(CH2)3OH
     CH3CHOHCH2CH3
@@ -464,19 +444,15 @@ test "check passes a set that's copied from a textbook" with scenarios {
     Complete: 7 of 7 isomers of C4H10O, with 0 repeats and 0 mistakes.
 
     """
-  with_tool(() => {
-    expect run_command("check C4H10O", input: input) == CommandResult { stdout: expected }
-  })
+  expect run_tool("check C4H10O", input) == passed(expected)
 }
 
-test "name prints each structure's name on a line" with scenarios {
-  with_tool(() => {
-    expect run_command("name CH4 '(CH3)2CHCH2OH' ' CH₃–O–C₂H₅\u{200b}' C")
-      == CommandResult { stdout: "methane\n2-methylpropan-1-ol\nmethoxyethane\nmethane\n" }
-  })
+test "name prints each structure's name on a line" {
+  expect run_tool("name CH4 '(CH3)2CHCH2OH' ' CH₃–O–C₂H₅\u{200b}' C")
+    == passed("methane\n2-methylpropan-1-ol\nmethoxyethane\nmethane\n")
 }
 
-test "name prints no name if a structure has none, and says why" with scenarios {
+test "name prints no name if a structure has none, and says why" {
   too_long = "C".repeat(17)
   (structure, message): (Text, Text) = each(
     ("OCCO", "can't name OCCO: it has more than one atom of oxygen or a halogen"),
@@ -489,15 +465,11 @@ test "name prints no name if a structure has none, and says why" with scenarios 
     ("C:x", "C:x is a mistake: at character 2, expected an element, such as C, O or Cl"),
     ("", " is a mistake: at character 1, expected an element, such as C, O or Cl"),
   )
-  with_tool(() => {
-    expect run_command("name CCCC '{structure}' CC")
-      == CommandResult { exit_code: 2, stderr: "isomers: {message}\n" }
-    expect run_command("name '{structure}' CC '{structure}'")
-      == CommandResult { exit_code: 2, stderr: "isomers: {message}\n".repeat(2) }
-  })
+  (arguments, times) = each(("CCCC '{structure}' CC", 1), ("'{structure}' CC '{structure}'", 2))
+  expect run_tool("name {arguments}") == refused(List.filled(times, message))
 }
 
-test "draw --names puts the name in each heading" with scenarios {
+test "draw --names puts the name in each heading" {
   expected = """
     C3H8O has 3 isomers.
 
@@ -516,13 +488,10 @@ test "draw --names puts the name in each heading" with scenarios {
         CH3-CH2-O-CH3
 
     """
-  with_tool(() => {
-    expect run_command("draw --names C3H8O") == CommandResult { stdout: expected }
-    expect run_command("draw C3H8O --names") == CommandResult { stdout: expected }
-  })
+  expect run_tool(each("draw --names C3H8O", "draw C3H8O --names")) == passed(expected)
 }
 
-test "check --names puts the name after every isomer's number" with scenarios {
+test "check --names puts the name after every isomer's number" {
   expected = """
     Line 1: CC(C)C is isomer 2 (2-methylpropane).
     Line 2: C(CH3)3H is a repeat of isomer 2 (2-methylpropane), from line 1.
@@ -535,13 +504,10 @@ test "check --names puts the name after every isomer's number" with scenarios {
     Incomplete: 1 of 2 isomers of C4H10, with 1 repeat and 1 mistake.
 
     """
-  with_tool(() => {
-    expect run_command("check --names C4H10", input: "CC(C)C\nC(CH3)3H\nCCC")
-      == CommandResult { exit_code: 1, stdout: expected }
-  })
+  expect run_tool("check --names C4H10", "CC(C)C\nC(CH3)3H\nCCC") == failed(expected)
 }
 
-test "right captions add nothing to the report" with scenarios {
+test "right captions add nothing to the report" {
   input = """
     # the alcohols: four of them
     CCCCO: 1-Butanol
@@ -565,12 +531,10 @@ test "right captions add nothing to the report" with scenarios {
     Complete: 7 of 7 isomers of C4H10O, with 0 repeats and 0 mistakes.
 
     """
-  with_tool(() => {
-    expect run_command("check C4H10O", input: input) == CommandResult { stdout: expected }
-  })
+  expect run_tool("check C4H10O", input) == passed(expected)
 }
 
-test "captions are checked on repeats, but not on mistakes" with scenarios {
+test "captions are checked on repeats, but not on mistakes" {
   input = """
     CCCCCl: 1-chlorobutane
     ClCCCC: 4-chlorobutane
@@ -595,13 +559,10 @@ test "captions are checked on repeats, but not on mistakes" with scenarios {
     Incomplete: 3 of 4 isomers of C4H9Cl, with 1 repeat, 1 mistake and 1 wrong caption.
 
     """
-  with_tool(() => {
-    expect run_command("check --names C4H9Cl", input: input)
-      == CommandResult { exit_code: 1, stdout: expected }
-  })
+  expect run_tool("check --names C4H9Cl", input) == failed(expected)
 }
 
-test "a wrong caption fails a set that's still complete" with scenarios {
+test "a wrong caption fails a set that's still complete" {
   expected = """
     Line 1: C is isomer 1.
     Line 1: the caption should be methane, not Marsh\u{fffd}gas.
@@ -609,13 +570,10 @@ test "a wrong caption fails a set that's still complete" with scenarios {
     Complete: 1 of 1 isomer of CH4, with 0 repeats, 0 mistakes and 1 wrong caption.
 
     """
-  with_tool(() => {
-    expect run_command("check CH4", input: "C: Marsh\u{1b}gas")
-      == CommandResult { exit_code: 1, stdout: expected }
-  })
+  expect run_tool("check CH4", "C: Marsh\u{1b}gas") == failed(expected)
 }
 
-test "check says whose name a swapped caption is" with scenarios {
+test "check says whose name a swapped caption is" {
   input = """
     CCCCC: pentane
     CC(C)CC: 2,2-Dimethylpropane
@@ -631,13 +589,10 @@ test "check says whose name a swapped caption is" with scenarios {
     Complete: 3 of 3 isomers of C5H12, with 0 repeats, 0 mistakes and 2 wrong captions.
 
     """
-  with_tool(() => {
-    expect run_command("check C5H12", input: input)
-      == CommandResult { exit_code: 1, stdout: expected }
-  })
+  expect run_tool("check C5H12", input) == failed(expected)
 }
 
-test "a common name is no isomer's caption" with scenarios {
+test "a common name is no isomer's caption" {
   input = """
     CC(C)C: isobutane
     C(C)(C)C: Butane
@@ -655,13 +610,10 @@ test "a common name is no isomer's caption" with scenarios {
     Incomplete: 1 of 2 isomers of C4H10, with 1 repeat, 0 mistakes and 2 wrong captions.
 
     """
-  with_tool(() => {
-    expect run_command("check --names C4H10", input: input)
-      == CommandResult { exit_code: 1, stdout: expected }
-  })
+  expect run_tool("check --names C4H10", input) == failed(expected)
 }
 
-test "a typeset caption is read as it looks, and quoted as it was written" with scenarios {
+test "a typeset caption is read as it looks, and quoted as it was written" {
   input = """
     CCCCC: pen\u{ad}tane
     CC(C)CC: 2\u{2011}methyl\u{200b}butane
@@ -682,15 +634,15 @@ test "a typeset caption is read as it looks, and quoted as it was written" with 
     Complete: 3 of 3 isomers of C5H12, with 2 repeats, 0 mistakes and 2 wrong captions.
 
     """
-  with_tool(() => {
-    expect run_command("check C5H12", input: input)
-      == CommandResult { exit_code: 1, stdout: expected }
-    expect run_command("check C4H10", input: "CC(C)C: bu\u{ad}ta\u{200b}ne").stdout
-      .contains("should be 2-methylpropane, not bu\u{ad}ta\u{200b}ne, which is isomer 1.\n")
-  })
+  expect run_tool("check C5H12", input) == failed(expected)
 }
 
-test "a caption may have the fl ligature, a minus sign or any dash" with scenarios {
+test "a wrong caption is traced despite its invisible marks" {
+  expect run_tool("check C4H10", "CC(C)C: bu\u{ad}ta\u{200b}ne").stdout
+    .contains("should be 2-methylpropane, not bu\u{ad}ta\u{200b}ne, which is isomer 1.\n")
+}
+
+test "a caption may have the fl ligature, a minus sign or any dash" {
   input = """
     CCCCF: 1-\u{fb02}uorobutane
     CC(F)CC: 2\u{2212}fluorobutane
@@ -707,13 +659,10 @@ test "a caption may have the fl ligature, a minus sign or any dash" with scenari
     Complete: 4 of 4 isomers of C4H9F, with 0 repeats, 0 mistakes and 1 wrong caption.
 
     """
-  with_tool(() => {
-    expect run_command("check C4H9F", input: input)
-      == CommandResult { exit_code: 1, stdout: expected }
-  })
+  expect run_tool("check C4H9F", input) == failed(expected)
 }
 
-test "draw --only draws just that kind, and each keeps its number" with scenarios {
+test "draw --only draws just that kind, and each keeps its number" {
   alcohols = """
     C3H8O has 2 alcohols.
 
@@ -728,14 +677,15 @@ test "draw --only draws just that kind, and each keeps its number" with scenario
             OH
 
     """
-  with_tool(() => {
-    expect run_command("draw --only alcohols --names C3H8O") == CommandResult { stdout: alcohols }
-    expect run_command("draw --only ethers C2H6O")
-      == CommandResult { stdout: "C2H6O has 1 ether.\n\nIsomer 2: COC\n\n    CH3-O-CH3\n" }
-  })
+  expect run_tool("draw --only alcohols --names C3H8O") == passed(alcohols)
 }
 
-test "check --only passes a set with every isomer of that kind" with scenarios {
+test "draw --only counts a lone ether in the singular" {
+  expect run_tool("draw --only ethers C2H6O")
+    == passed("C2H6O has 1 ether.\n\nIsomer 2: COC\n\n    CH3-O-CH3\n")
+}
+
+test "check --only passes a set with every isomer of that kind" {
   expected = """
     Line 1: (CH3)3COH is isomer 4.
     Line 2: OCCCC is isomer 1.
@@ -745,13 +695,12 @@ test "check --only passes a set with every isomer of that kind" with scenarios {
     Complete: 4 of 4 alcohols of C4H10O, with 0 repeats and 0 mistakes.
 
     """
-  with_tool(() => {
-    write_file("set.txt", "(CH3)3COH\nOCCCC\nCH3CH(OH)C2H5\n(CH3)2CHCH2OH\n")
-    expect run_command("check --only alcohols C4H10O set.txt") == CommandResult { stdout: expected }
-  })
+  set = "(CH3)3COH\nOCCCC\nCH3CH(OH)C2H5\n(CH3)2CHCH2OH\n"
+  expect run_tool("check --only alcohols C4H10O set.txt", files: [("set.txt", set)])
+    == passed(expected)
 }
 
-test "an ether among the alcohols is a mistake each time it comes" with scenarios {
+test "an ether among the alcohols is a mistake each time it comes" {
   input = """
     CCCCO: 1-butanol
     CC(O)CC: butan-1-ol
@@ -783,13 +732,10 @@ test "an ether among the alcohols is a mistake each time it comes" with scenario
     Incomplete: 3 of 4 alcohols of C4H10O, with 1 repeat, 3 mistakes and 1 wrong caption.
 
     """
-  with_tool(() => {
-    expect run_command("check --only alcohols C4H10O", input: input)
-      == CommandResult { exit_code: 1, stdout: expected }
-  })
+  expect run_tool("check --only alcohols C4H10O", input) == failed(expected)
 }
 
-test "with --only, a wrong caption is still traced to the other kind" with scenarios {
+test "with --only, a wrong caption is still traced to the other kind" {
   expected = """
     Line 1: COCC is isomer 3 (methoxyethane).
     Line 1: the caption should be methoxyethane, not 2-propanol, which is isomer 2.
@@ -798,33 +744,32 @@ test "with --only, a wrong caption is still traced to the other kind" with scena
     Complete: 1 of 1 ether of C3H8O, with 0 repeats, 1 mistake and 1 wrong caption.
 
     """
-  with_tool(() => {
-    expect run_command("check --only ethers --names C3H8O", input: "COCC: 2-propanol\nCC(O)C: x")
-      == CommandResult { exit_code: 1, stdout: expected }
-  })
+  expect run_tool("check --only ethers --names C3H8O", "COCC: 2-propanol\nCC(O)C: x")
+    == failed(expected)
 }
 
-fn as_result(expected: Expected) -> CommandResult {
+// What the model expects of check, given what draw prints. This has to run inside `with_tool`.
+fn modeled_check(formula: Str, lines: [SetLine], noun: Str = "isomer") -> CommandResult {
+  expected = expected_check(formula, run_command("draw {formula}").stdout, lines, noun)
   CommandResult { exit_code: expected.exit_code, stdout: expected.report }
 }
 
-test "check prints just what the models expect" (lines: List<SetLine>) with scenarios {
+test "check prints just what the models expect" (lines: List<SetLine>) {
   with_tool(() => {
     for formula in ["C2H5I", "C3H8O", "C4H10O"] {
-      expect run_command("check {formula}", input: lines.map(line => line.text).join("\n"))
-        == as_result(expected_check(formula, run_command("draw {formula}").stdout, lines))
+      expect run_command("check {formula}", lines.map(line => line.text).join("\n"))
+        == modeled_check(formula, lines)
     }
   })
 }
 
-test "check --only prints just what the models expect" (lines: List<SetLine>) with scenarios {
+test "check --only prints just what the models expect" (lines: List<SetLine>) {
   input = lines.map(line => line.text).join("\n")
   with_tool(() => {
     for formula in ["C3H8O", "C4H10O"] {
-      listing = run_command("draw {formula}").stdout
       for noun in ["alcohol", "ether"] {
-        expect run_command("check --only {noun}s {formula}", input: input)
-          == as_result(expected_check(formula, listing, lines, noun))
+        expect run_command("check --only {noun}s {formula}", input)
+          == modeled_check(formula, lines, noun)
       }
     }
   })
@@ -851,7 +796,7 @@ fn without_captions(report: Str) -> Text {
     .replace("repeats, ", "repeats and ")
 }
 
-test "captions change nothing else in a report" (lines: List<(SetLine, Caption)>) with scenarios {
+test "captions change nothing else in a report" (lines: List<(SetLine, Caption)>) {
   bare = lines.map(((line, _)) => line.text).join("\n")
   captioned = lines
     .map(((line, caption)) => if line is :blank { "" } else { "{line.text}:{caption.text}" })
@@ -863,8 +808,8 @@ test "captions change nothing else in a report" (lines: List<(SetLine, Caption)>
 
   with_tool(() => {
     for command in ["check C3H8O", "check --names C3H8O"] {
-      expected = run_command(command, input: bare)
-      checked = run_command(command, input: captioned)
+      expected = run_command(command, bare)
+      checked = run_command(command, captioned)
       expect without_captions(checked.stdout) == expected.stdout
       expect (checked.stdout != expected.stdout) == is_any_wrong
       expect checked.exit_code == if is_any_wrong { 1 } else { expected.exit_code }
@@ -874,13 +819,13 @@ test "captions change nothing else in a report" (lines: List<(SetLine, Caption)>
 
 const line_endings: List<Text> = ["\n", "\r\n", "\r", "\u{b}", "\u{85}", "\u{2028}", "\u{2029}"]
 
-test "every line is checked, however the lines end" (lines: List<SetLine>) with scenarios {
+test "every line is checked, however the lines end" (lines: List<SetLine>) {
   with_tool(() => {
-    expected = as_result(expected_check("C3H8O", run_command("draw C3H8O").stdout, lines))
+    expected = modeled_check("C3H8O", lines)
     for ending in line_endings {
       for note in ["", " # figure"] {
         input = lines.map(line => "{line.text}{note}{ending}").join("")
-        expect run_command("check C3H8O", input: input) == expected
+        expect run_command("check C3H8O", input) == expected
       }
     }
   })
@@ -913,7 +858,7 @@ fn without_page_breaks(line: [PagePiece]) -> Text {
   text
 }
 
-test "every line is checked under its number, wherever the pages break" with scenarios {
+test "every line is checked under its number, wherever the pages break" {
   var lines: List<List<PagePiece>> = [[]]
   for _ in 0..5 {
     lines = [[]] + lines.flat_map(line => PagePiece.all.map(piece => line + [piece]))
@@ -923,32 +868,29 @@ test "every line is checked under its number, wherever the pages break" with sce
   input = lines.map(line => line.map(piece => piece.text).join("")).join(ending)
   spelled_out = lines.map(line => without_page_breaks(line)).join("\n")
   with_tool(() => {
-    expect run_command("check C2H6", input: input) == run_command("check C2H6", input: spelled_out)
+    expect run_command("check C2H6", input) == run_command("check C2H6", spelled_out)
   })
 }
 
-test "an empty set is missing all that draw prints" with scenarios {
+test "an empty set is missing all that draw prints" {
   formula = formula_of(7, each(other_atoms))
   with_tool(() => {
-    expect run_command("check {formula}", input: "")
-      == as_result(expected_check(formula, run_command("draw {formula}").stdout, []))
+    expect run_command("check {formula}", "") == modeled_check(formula, [])
   })
 }
 
-test "a set passes only if it's complete and has nothing extra" with scenarios {
+test "a set passes only if it's complete and has nothing extra" {
   (input, verdict) = each(
     ("", "Incomplete: 0 of 2 isomers of C4H10, with 0 repeats and 0 mistakes."),
     ("CCCC\nC(C)CC", "Incomplete: 1 of 2 isomers of C4H10, with 1 repeat and 0 mistakes."),
     ("CCCC\nC(C)(C)C\nCCCC", "Complete: 2 of 2 isomers of C4H10, with 1 repeat and 0 mistakes."),
     ("CCCC\nC(C)(C)C\nCCC", "Complete: 2 of 2 isomers of C4H10, with 0 repeats and 1 mistake."),
   )
-  with_tool(() => {
-    checked = run_command("check C4H10", input: input)
-    expect checked.exit_code == 1 and checked.stdout.ends_with("\n{verdict}\n")
-  })
+  checked = run_tool("check C4H10", input)
+  expect checked.exit_code == 1 and checked.stdout.ends_with("\n{verdict}\n")
 }
 
-test "one halogen never stands for another" with scenarios {
+test "one halogen never stands for another" {
   wanted = each("F", "Cl", "Br", "I")
   written = each("F", "Cl", "Br", "I")
   expected = if written == wanted {
@@ -971,58 +913,45 @@ test "one halogen never stands for another" with scenarios {
       """
   }
 
-  with_tool(() => {
-    expect run_command("check C2H5{wanted}", input: "CC{written}")
-      == CommandResult { exit_code: if written == wanted { 0 } else { 1 }, stdout: expected }
-  })
+  expect run_tool("check C2H5{wanted}", "CC{written}")
+    == if written == wanted { passed(expected) } else { failed(expected) }
 }
 
-test "a line of stray bytes is a mistake, and can't reach the terminal" with scenarios {
-  with_tool(() => {
-    checked = run_command("check CH4", input: ['C', 0x1b, 0xff, '\n', 'C'])
-    expect checked.stdout.ends_with("1 of 1 isomer of CH4, with 0 repeats and 1 mistake.\n")
-    expect not checked.stdout.has(0x1b)
-  })
+test "a line of stray bytes is a mistake, and can't reach the terminal" {
+  checked = run_tool("check CH4", ['C', 0x1b, 0xff, '\n', 'C'])
+  expect checked.stdout.ends_with("1 of 1 isomer of CH4, with 0 repeats and 1 mistake.\n")
+  expect not checked.stdout.has(0x1b)
 }
 
-test "a set that can't be read gets no verdict" with scenarios {
-  with_tool(() => {
-    expect run_command("check C4H10 lost")
-      == CommandResult { exit_code: 2, stderr: "isomers: \"lost\": no such file or folder\n" }
-  })
+test "a set that can't be read gets no verdict" {
+  expect run_tool("check C4H10 lost") == refused(["\"lost\": no such file or folder"])
 }
 
-test "a bad formula or command line exits with 2" with scenarios {
-  with_tool(() => {
-    expect run_command("count C4H8") == CommandResult {
-      exit_code: 2,
-      stderr: "isomers: can't use that formula: it would need a ring or a multiple bond. "
-        + "Did you mean C4H10?\n",
-    }
-
-    expect run_command("count").exit_code == 2
-    expect run_command("name").exit_code == 2
-    expect run_command("--help").stdout.contains("usage")
-  })
+test "a bad formula is refused, with the reason" {
+  reason = "it would need a ring or a multiple bond. Did you mean C4H10?"
+  expect run_tool("count C4H8") == refused(["can't use that formula: {reason}"])
 }
 
-test "a formula with none of the kind is refused, and the kind is named" with scenarios {
+test "a command without its operand exits with 2" {
+  expect run_tool(each("count", "name")).exit_code == 2
+}
+
+test "--help prints the usage" { expect run_tool("--help").stdout.contains("usage") }
+
+test "a formula with none of the kind is refused, and the kind is named" {
   command = each("count", "draw", "check")
   (formula, kind) =
     each(("CH4O", "ethers"), ("C4H10", "alcohols"), ("C4H10", "ethers"), ("C4H9Cl", "alcohols"))
-  with_tool(() => {
-    expect run_command("{command} --only {kind} {formula}", input: "CO")
-      == CommandResult { exit_code: 2, stderr: "isomers: {formula} has no {kind}\n" }
-  })
+  expect run_tool("{command} --only {kind} {formula}", "CO") == refused(["{formula} has no {kind}"])
 }
 
-test "any other word after --only is refused" with scenarios {
+test "any other word after --only is refused" {
   command = each("count", "draw", "check")
   word = each("alcohol", "ether", "Alcohols", "alkanes", "isomers", "alcohols,ethers", "''", "")
   with_tool(() => {
-    refused = run_command("{command} C4H10O --only {word}")
-    expect refused.exit_code == 2 and refused.stdout.is_empty()
-    expect refused.stderr.contains("--only")
+    after = run_command("{command} C4H10O --only {word}")
+    expect after.exit_code == 2 and after.stdout.is_empty()
+    expect after.stderr.contains("--only")
 
     expect run_command("{command} C4H10O --only={word} --only ethers")
       is CommandResult { exit_code: 2, .. }
