@@ -30,16 +30,6 @@ test "count prints the number of isomers" {
   expect run_tool("count {formula}") == passed("{count}\n")
 }
 
-test "count --only prints the number of that kind" {
-  (arguments, count) = each(
-    ("--only alcohols C5H12O", 8),
-    ("--only ethers C6H14O", 15),
-    ("C4H9OH --only=ethers", 3),
-    ("--only ethers --only alcohols C4H10O", 4),
-  )
-  expect run_tool("count {arguments}") == passed("{count}\n")
-}
-
 test "draw numbers and draws every isomer" {
   expected = """
     C4H10 has 2 isomers.
@@ -74,50 +64,6 @@ test "check passes a set with every isomer once" {
     ("check C4H10", "\u{feff}CC(C)C\r\n\u{feff}CCCC\r\n"),
   )
   expect run_tool(command, input, files: [("butanes", "CC(C)C\nCCCC\n")]) == passed(expected)
-}
-
-test "a note ends at a carriage return, and hides nothing after it" {
-  expected = """
-    Line 1: CCC is isomer 1.
-    Line 2: C(C)C is a repeat of isomer 1, from line 1.
-    Line 3: CCO is a mistake: it's C2H6O, not C3H8.
-
-    Complete: 1 of 1 isomer of C3H8, with 1 repeat and 1 mistake.
-
-    """
-  expect run_tool("check C3H8", "CCC # figure 1\rC(C)C # figure 2\nCCO\r") == failed(expected)
-}
-
-test "a note ends at a page break, and hides nothing after it" {
-  expected = """
-    Line 1: CCCC is isomer 1.
-    Line 2: CC(C)C is isomer 2.
-    Line 3: CCCC is a repeat of isomer 1, from line 1.
-
-    Complete: 2 of 2 isomers of C4H10, with 1 repeat and 0 mistakes.
-
-    """
-  expect run_tool("check C4H10", "CCCC\nCC(C)C # end\u{c}CCCC\n") == failed(expected)
-}
-
-test "a page break at either end of a line adds no line" {
-  input = """
-    # page 1
-    \u{c}CCCCCl: 1-chlorobutane\u{c}CCC(Cl)C\u{c}\u{20}
-    \u{c}
-    CC(C)CCl\u{c}\u{c}CC(C)(C)Cl
-    \u{c}
-    """
-  expected = """
-    Line 2: CCCCCl is isomer 1.
-    Line 3: CCC(Cl)C is isomer 2.
-    Line 5: CC(C)CCl is isomer 3.
-    Line 6: CC(C)(C)Cl is isomer 4.
-
-    Complete: 4 of 4 isomers of C4H9Cl, with 0 repeats and 0 mistakes.
-
-    """
-  expect run_tool("check C4H9Cl", input) == passed(expected)
 }
 
 test "check names repeats and mistakes, and draws what's missing" {
@@ -225,94 +171,8 @@ test "check --names puts the name after every isomer's number" {
   expect run_tool("check --names C4H10", "CC(C)C\nC(CH3)3H\nCCC") == failed(expected)
 }
 
-test "draw --only draws just that kind, and each keeps its number" {
-  alcohols = """
-    C3H8O has 2 alcohols.
-
-    Isomer 1 (propan-1-ol): CCCO
-
-        CH3-CH2-CH2-OH
-
-    Isomer 2 (propan-2-ol): CC(O)C
-
-        CH3-CH-CH3
-            |
-            OH
-
-    """
-  expect run_tool("draw --only alcohols --names C3H8O") == passed(alcohols)
-}
-
-test "draw --only counts a lone ether in the singular" {
-  expect run_tool("draw --only ethers C2H6O")
-    == passed("C2H6O has 1 ether.\n\nIsomer 2: COC\n\n    CH3-O-CH3\n")
-}
-
-test "check --only passes a set with every isomer of that kind" {
-  expected = """
-    Line 1: (CH3)3COH is isomer 4.
-    Line 2: OCCCC is isomer 1.
-    Line 3: CH3CH(OH)C2H5 is isomer 2.
-    Line 4: (CH3)2CHCH2OH is isomer 3.
-
-    Complete: 4 of 4 alcohols of C4H10O, with 0 repeats and 0 mistakes.
-
-    """
-  set = "(CH3)3COH\nOCCCC\nCH3CH(OH)C2H5\n(CH3)2CHCH2OH\n"
-  expect run_tool("check --only alcohols C4H10O set.txt", files: [("set.txt", set)])
-    == passed(expected)
-}
-
-test "an ether among the alcohols is a mistake each time it comes" {
-  input = """
-    CCCCO: 1-butanol
-    CC(O)CC: butan-1-ol
-    CCOCC: diethyl ether
-    C2H5OC2H5
-    COCC
-    OC(C)CC
-    CC(C)CO
-
-    """
-  expected = """
-    Line 1: CCCCO is isomer 1.
-    Line 2: CC(O)CC is isomer 2.
-    Line 2: the caption should be butan-2-ol, not butan-1-ol, which is isomer 1.
-    Line 3: CCOCC is a mistake: it's an ether, not an alcohol.
-    Line 4: C2H5OC2H5 is a mistake: it's an ether, not an alcohol.
-    Line 5: COCC is a mistake: it's C3H8O, not C4H10O.
-    Line 6: OC(C)CC is a repeat of isomer 2, from line 2.
-    Line 7: CC(C)CO is isomer 3.
-
-    Missing isomer 4: CC(C)(O)C
-
-            OH
-            |
-        CH3-C---CH3
-            |
-            CH3
-
-    Incomplete: 3 of 4 alcohols of C4H10O, with 1 repeat, 3 mistakes and 1 wrong caption.
-
-    """
-  expect run_tool("check --only alcohols C4H10O", input) == failed(expected)
-}
-
-test "with --only, a wrong caption is still traced to the other kind" {
-  expected = """
-    Line 1: COCC is isomer 3 (methoxyethane).
-    Line 1: the caption should be methoxyethane, not 2-propanol, which is isomer 2.
-    Line 2: CC(O)C is a mistake: it's an alcohol, not an ether.
-
-    Complete: 1 of 1 ether of C3H8O, with 0 repeats, 1 mistake and 1 wrong caption.
-
-    """
-  expect run_tool("check --only ethers --names C3H8O", "COCC: 2-propanol\nCC(O)C: x")
-    == failed(expected)
-}
-
 // What the model expects of check, given what draw prints. This has to run inside `with_tool`.
-fn modeled_check(formula: Str, lines: [SetLine], noun: Str = "isomer") -> CommandResult {
+pub fn modeled_check(formula: Str, lines: [SetLine], noun: Str = "isomer") -> CommandResult {
   expected = expected_check(formula, run_command("draw {formula}").stdout, lines, noun)
   CommandResult { exit_code: expected.exit_code, stdout: expected.report }
 }
@@ -323,73 +183,6 @@ test "check prints just what the models expect" (lines: List<SetLine>) {
       expect run_command("check {formula}", lines.map(line => line.text).join("\n"))
         == modeled_check(formula, lines)
     }
-  })
-}
-
-test "check --only prints just what the models expect" (lines: List<SetLine>) {
-  input = lines.map(line => line.text).join("\n")
-  with_tool(() => {
-    for formula in ["C3H8O", "C4H10O"] {
-      for noun in ["alcohol", "ether"] {
-        expect run_command("check --only {noun}s {formula}", input)
-          == modeled_check(formula, lines, noun)
-      }
-    }
-  })
-}
-
-const line_endings: List<Text> = ["\n", "\r\n", "\r", "\u{b}", "\u{85}", "\u{2028}", "\u{2029}"]
-
-test "every line is checked, however the lines end" (lines: List<SetLine>) {
-  with_tool(() => {
-    expected = modeled_check("C3H8O", lines)
-    for ending in line_endings {
-      for note in ["", " # figure"] {
-        input = lines.map(line => "{line.text}{note}{ending}").join("")
-        expect run_command("check C3H8O", input) == expected
-      }
-    }
-  })
-}
-
-table PagePiece | text: Str   | is_visible: Bool {
-  structure     | "CC"        | true
-  caption       | ": ethane"  | true
-  note          | " # figure" | true
-  page_break    | "\u{c}"     | false
-  space         | " \u{a0}"   | false
-  mark          | "\u{feff}"  | false
-}
-
-// Spells out what each page break stands for: the end of a line if it has something visible on both
-// sides, and otherwise a space.
-fn without_page_breaks(line: [PagePiece]) -> Text {
-  var text = "", start = 0
-  for at, piece in line {
-    if piece is not :page_break {
-      text.add(piece.text)
-    } else if line[start..at].any(p => p.is_visible) and line[at..].any(p => p.is_visible) {
-      text.add("\n")
-      start = at
-    } else {
-      text.add(" ")
-    }
-  }
-
-  text
-}
-
-test "every line is checked under its number, wherever the pages break" {
-  var lines: List<List<PagePiece>> = [[]]
-  for _ in 0..5 {
-    lines = [[]] + lines.flat_map(line => PagePiece.all.map(piece => line + [piece]))
-  }
-
-  ending = each(line_endings)
-  input = lines.map(line => line.map(piece => piece.text).join("")).join(ending)
-  spelled_out = lines.map(line => without_page_breaks(line)).join("\n")
-  with_tool(() => {
-    expect run_command("check C2H6", input) == run_command("check C2H6", spelled_out)
   })
 }
 
@@ -458,27 +251,3 @@ test "a command without its operand exits with 2" {
 }
 
 test "--help prints the usage" { expect run_tool("--help").stdout.contains("usage") }
-
-test "a formula with none of the kind is refused, and the kind is named" {
-  command = each("count", "draw", "check")
-  (formula, kind) =
-    each(("CH4O", "ethers"), ("C4H10", "alcohols"), ("C4H10", "ethers"), ("C4H9Cl", "alcohols"))
-  expect run_tool("{command} --only {kind} {formula}", "CO") == refused(["{formula} has no {kind}"])
-}
-
-test "any other word after --only is refused" {
-  command = each("count", "draw", "check")
-  word = each("alcohol", "ether", "Alcohols", "alkanes", "isomers", "alcohols,ethers", "''", "")
-  with_tool(() => {
-    after = run_command("{command} C4H10O --only {word}")
-    expect after.exit_code == 2 and after.stdout.is_empty()
-    expect after.stderr.contains("--only")
-
-    expect run_command("{command} C4H10O --only={word} --only ethers")
-      is CommandResult { exit_code: 2, .. }
-
-    // With no word, --only takes the formula, so the message is that there's no formula.
-    before = run_command("{command} --only {word} C4H10O")
-    expect before.exit_code == 2 and before.stdout.is_empty()
-  })
-}
