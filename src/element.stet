@@ -17,6 +17,8 @@ pub type Univalent = Element where it.bonds == 1
 
 pub type Halogen = Univalent where it != :hydrogen
 
+pub const halogens: List<Halogen> = Element.all.filter_map(element => Halogen.of(element))
+
 pub const digits = ascii_set("0123456789")
 const small_letters = ascii_set_where(c => c is 'a'..='z')
 

@@ -3,7 +3,7 @@
 import scan
 import ./bonding { Atom, molecule_of }
 import ./dashes { with_plain_dashes }
-import ./element { Element, digits, read_count, read_element, with_plain_digits }
+import ./element { Element, digits, halogens, read_count, read_element, with_plain_digits }
 import ./formula { max_carbons }
 import ./group { Group, hydrogen }
 import ./molecule { Molecule }
@@ -17,57 +17,84 @@ const link = "(CH2)"
 
 const ethyl = "C2H5"
 
-// A chain can't pass through one of these, so after a carbon it's a branch, even without brackets.
-const halogens: List<Text> = ["F", "Cl", "Br", "I"]
+// A chain can't pass through a halogen or one of these, so after a carbon each is a branch, even
+// without brackets.
 const end_groups: List<Text> = ["OH", "CH3", ethyl]
 
 type Reader { input: scan.Scanner, is_condensed: Bool, atoms_read: Int = 0 }
 
+// What a line's text tells about its hydrogens, before it has been read.
+type Hydrogens = absent | only_on_oxygen | perhaps_on_carbon
+
+// A line that shows a hydrogen on a carbon is read with the condensed forms. Any other is bare:
+// it's read without them, and its hydrogens are filled in. Only a condensed reading can tell the
+// two apart, so that's tried first, and a mistake that stops it is the one that's reported.
 pub fn parse_structure(text: Str) -> Molecule {
   // An LF is the same mistake as a space, but it would restart the scanner's count of columns.
   plain = with_plain_dashes(with_plain_digits(text)).replace("\n", " ")
   input = scan.new(plain)
-  first = read_atoms(input)
-  molecule = molecule_of(first) catch atom {
-    found = atom.bonds.with_noun("bond", "bonds")
-    message = "this {atom.element.symbol} has {found}, but must have {atom.element.bonds}"
-    fail input.error_at(atom.offset, message)
+  if is_tried_as_condensed(plain) {
+    first = read_line(input, is_condensed: true)
+    if first.shows_hydrogens() { return check_bonds(first, input) }
   }
 
-  // Only a carbon's hydrogens would show whether this OHC has a double bond.
-  if plain.starts_with("OHC") and not plain.starts_with("OHCl") and not first.shows_hydrogens() {
+  parse_bare(input)
+}
+
+fn is_tried_as_condensed(text: Str) -> Bool {
+  match hydrogens_in(text) {
+    :absent => false
+    // It will turn out to be bare, so no other mistake may hide a number after a bracket.
+    :only_on_oxygen => find_number_after_bracket(text) is none
+    :perhaps_on_carbon => true
+  }
+}
+
+// The H of an OH, or of an HO that begins the line, is never a carbon's. Any other may be.
+fn hydrogens_in(text: Str) -> Hydrogens {
+  written = text.count("H")
+  if written == 0 { return :absent }
+  on_oxygen = text.count("OH") + if text.starts_with("HO") { 1 } else { 0 }
+  if written == on_oxygen { :only_on_oxygen } else { :perhaps_on_carbon }
+}
+
+// Of a bare line's mistakes, the one that's tested first here is reported.
+fn parse_bare(input: scan.Scanner) -> Molecule {
+  // Such a number may close a ring or lengthen the chain, and only hydrogens would show that.
+  if find_number_after_bracket(input.text) is some(at) {
+    fail input.error_at(at, "a number after a bracket needs the hydrogens written")
+  }
+
+  molecule = check_bonds(read_line(input, is_condensed: false), input)
+  if could_be_aldehyde(input.text) {
     fail input.error_at(0, "OHC could be an aldehyde, so write HOC for an alcohol")
   }
 
   molecule
 }
 
-// The condensed forms are only for a line that shows its hydrogens, and it takes a reading to tell.
-fn read_atoms(input: scan.Scanner) -> Atom {
-  // That reading may stop at another mistake, so this comes first wherever the text alone tells.
-  if not may_show_hydrogens(input.text) { refuse_number_after_bracket(input) }
-
-  if input.text.has('H') {
-    first = read_line(input, is_condensed: true)
-    if first.shows_hydrogens() { return first }
-    refuse_number_after_bracket(input)
+fn find_number_after_bracket(text: Str) -> Size? {
+  for at in 1..text.size {
+    if text[at - 1] == ')' and text[at].is_digit() { return at }
   }
 
-  read_line(input, is_condensed: false)
+  none
 }
 
-// The H of an OH, or of an HO that begins the line, is never a carbon's. Any other may be.
-fn may_show_hydrogens(text: Str) -> Bool {
-  rest = if text.starts_with("HO") { text[1..] } else { text }
-  rest.count("H") > rest.count("OH")
+// OHC is also how an aldehyde begins, and filling in hydrogens would hide its double bond.
+fn could_be_aldehyde(text: Str) -> Bool {
+  text.strip_prefix("OH") is some(rest) and starts_with_carbon(rest)
 }
 
-// Such a number may close a ring or lengthen the chain, and only hydrogens would show that.
-fn refuse_number_after_bracket(input: scan.Scanner) {
-  for at in 1..input.text.size {
-    if input.text[at - 1] == ')' and input.text[at].is_digit() {
-      fail input.error_at(at, "a number after a bracket needs the hydrogens written")
-    }
+// Chlorine's symbol begins with a C too, so neither OHCl nor H3Cl has a carbon.
+fn starts_with_carbon(text: Str) -> Bool { text.starts_with("C") and not text.starts_with("Cl") }
+
+// Makes a molecule of the atoms that were read from `input`, or points to one with the wrong bonds.
+fn check_bonds(first: Atom, input: scan.Scanner) -> Molecule {
+  molecule_of(first) catch atom {
+    found = atom.bonds.with_noun("bond", "bonds")
+    message = "this {atom.element.symbol} has {found}, but must have {atom.element.bonds}"
+    fail input.error_at(atom.offset, message)
   }
 }
 
@@ -93,10 +120,7 @@ fn Reader.read_opening(edit self) -> List<Atom> {
 // A lone H, as in HC, needs no rule: it's the first atom of an ordinary chain.
 fn Reader.is_at_hydrogens_of_carbon(self) -> Bool {
   var ahead = @input
-  ahead.eat("H")
-    and not ahead.eat_while(digits).is_empty()
-    and ahead.eat("C")
-    and not ahead.eat("l")
+  ahead.eat("H") and not ahead.eat_while(digits).is_empty() and starts_with_carbon(ahead.rest)
 }
 
 fn Reader.read_hydrogens(edit self) -> List<Atom> {
@@ -183,7 +207,7 @@ fn Reader.read_branches(edit self, element: Element) -> List<Atom> {
   loop {
     if @is_at_bracket() {
       branches.append(@read_bracket(begins_line: false))
-    } else if may_drop_brackets and halogens.any(halogen => @is_at(halogen)) {
+    } else if may_drop_brackets and halogens.any(halogen => @is_at(halogen.symbol)) {
       branches.push(@read_symbol())  // An H after it is the carbon's, as in CH3CHClH.
     } else if may_drop_brackets and end_groups.any(group => @is_at_group(group)) {
       branches.push(@read_atom())
