@@ -1,15 +1,12 @@
 // Compares a set's captions with its structures' names.
-import unicode
 import ./catalog { Catalog }
-import ./dashes { is_typeset_dash }
 import ./entries { Entry }
 import ./formula { Formula }
 import ./kind { Kind }
 import ./molecule { Molecule }
 import ./naming { name_of, spellings_of }
+import ./pasted
 import ./selection { Selection, is_wanted }
-
-const fl_ligature: Char = '\u{fb02}'
 
 // `name` is what the caption should be. `other_isomer` is the number of one that it's right for.
 pub data WrongCaption { written: Text, name: Text, other_isomer: Int? }
@@ -76,28 +73,7 @@ fn right_captions(molecule: Molecule) -> List<Text> {
   spellings_of(molecule).map(spelling => plain(spelling))
 }
 
-// Removes the differences that don't make a caption wrong.
-fn plain(caption: Str) -> Text {
-  var text = ""
-  for c in caption.chars {
-    if c == fl_ligature {
-      text.add("fl")
-    } else if not unicode.is_default_ignorable(c) {
-      text.push_char(plain_char(c))
-    }
-  }
-
-  text
-}
-
-fn plain_char(c: Char) -> Char {
-  if is_typeset_dash(c) { return '-' }
-  match c {
-    '[' | '{' => '('
-    ']' | '}' => ')'
-    else => c.lower_ascii()
-  }
-}
+fn plain(caption: Str) -> Text { pasted.plain(caption, :caption) }
 
 pub spec fn has_right_captions(formula: Formula, only: Kind?, entries: [Entry]) -> Bool {
   every entry in entries { not is_miscaptioned(formula, only, entry) }

@@ -22,18 +22,6 @@ pub const halogens: List<Halogen> = Element.all.filter_map(element => Halogen.of
 pub const digits = ascii_set("0123456789")
 const small_letters = ascii_set_where(c => c is 'a'..='z')
 
-// Turns each subscript digit into an ordinary one, so every character keeps its column.
-pub fn with_plain_digits(text: Str) -> Text {
-  if text.is_ascii() { return text }
-
-  var plain = ""
-  for c in text.chars {
-    if c is '₀'..='₉' { plain.add_int(Int(c) - Int('₀')) } else { plain.push_char(c) }
-  }
-
-  plain
-}
-
 // Reads a symbol, such as C or Cl.
 pub fn read_element(edit input: scan.Scanner) -> Element {
   // The element is the one whose symbol was read, and nothing more was read.

@@ -4,6 +4,7 @@ import scan
 import unicode
 import ./molecule { Molecule }
 import ./notation { parse_structure }
+import ./pasted { is_invisible, trim_invisible }
 
 pub type Structure = molecule(Molecule) | unreadable(scan.ParseError)
 pub data Entry { line_number: Int, text: Text, structure: Structure, caption: Text? }
@@ -52,11 +53,6 @@ fn can_note_follow(before: Str) -> Bool {
   (visible, gap) = unicode.split_suffix_where(before, is_invisible)
   visible.is_empty() or gap.chars.any(c => c.is_space())
 }
-
-pub fn trim_invisible(text: Str) -> Str { unicode.trim_where(text, is_invisible) }
-
-// Pasted or joined text brings no-break spaces, byte-order marks and the like.
-fn is_invisible(c: Char) -> Bool { c.is_space() or unicode.is_default_ignorable(c) }
 
 expect read_entry(1, each("", " \t", "# butanes", "  # CCCC")) is none
 expect read_entry(1, each("CCO", " CCO\t", "CCO # figure #2", "CCO\t# figure 3"))?.text == "CCO"

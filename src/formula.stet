@@ -1,6 +1,7 @@
 // Molecular formulas, such as C4H10O.
 import scan
-import ./element { Element, Halogen, read_count, read_element, with_plain_digits }
+import ./element { Element, Halogen, read_count, read_element }
+import ./pasted
 
 // The spec asks for a small formula. NOTES.md says why this is where small ends.
 pub const max_carbons = 16
@@ -65,7 +66,7 @@ fn count_atoms(text: Str) -> Map<Element, Int> {
     every _, count in result { count >= 1 }
   }
 
-  plain = with_plain_digits(text)
+  plain = pasted.plain(text, :formula)
   var input = scan.new(plain), counts = Map<Element, Int>()
   while not input.is_at_end() {
     element = read_element(edit input)

@@ -4,11 +4,12 @@ import scan
 import system
 import ./audit { Audit, has_each_isomer_once }
 import ./captions { has_right_captions }
-import ./entries { Entry, read_entry, split_at_line_breaks, trim_invisible }
+import ./entries { Entry, read_entry, split_at_line_breaks }
 import ./formula { BadFormula, Formula, formula_text, parse_formula }
 import ./kind { Kind }
 import ./naming { name_of }
 import ./notation { parse_structure }
+import ./pasted { trim_invisible }
 import ./report
 import ./selection { NoneOfKind, Selection }
 

@@ -2,11 +2,11 @@
 // from, as in CC(C)CO or CH3CH(CH3)CH2OH. README.md gives the condensed forms, such as (CH3)2CHOH.
 import scan
 import ./bonding { Atom, molecule_of }
-import ./dashes { with_plain_dashes }
-import ./element { Element, digits, halogens, read_count, read_element, with_plain_digits }
+import ./element { Element, digits, halogens, read_count, read_element }
 import ./formula { max_carbons }
 import ./group { Group, hydrogen }
 import ./molecule { Molecule }
+import ./pasted
 
 // The largest formula has this many atoms. A structure with more can't be an isomer, and stopping
 // there keeps a very long line from overflowing the stack.
@@ -31,7 +31,7 @@ type Hydrogens = absent | only_on_oxygen | perhaps_on_carbon
 // two apart, so that's tried first, and a mistake that stops it is the one that's reported.
 pub fn parse_structure(text: Str) -> Molecule {
   // An LF is the same mistake as a space, but it would restart the scanner's count of columns.
-  plain = with_plain_dashes(with_plain_digits(text)).replace("\n", " ")
+  plain = pasted.plain(text, :structure).replace("\n", " ")
   input = scan.new(plain)
   if is_tried_as_condensed(plain) {
     first = read_line(input, is_condensed: true)
