@@ -1,7 +1,9 @@
 // The illustrator's set: one structure on each line, perhaps with a caption, and with blank lines
 // and notes between them.
+import io
 import scan
 import unicode
+import ./lines { each_numbered_line }
 import ./molecule { Molecule }
 import ./notation { parse_structure }
 import ./pasted { is_invisible, trim_invisible }
@@ -9,19 +11,13 @@ import ./pasted { is_invisible, trim_invisible }
 pub type Structure = molecule(Molecule) | unreadable(scan.ParseError)
 pub data Entry { line_number: Int, text: Text, structure: Structure, caption: Text? }
 
-// `each_line` only knows LF and CR LF. Text from a drawing program or a word processor may also end
-// a line with CR alone, a vertical tab or one of Unicode's own line breaks.
-pub fn split_at_line_breaks(text: Str) -> List<Str> {
-  unicode
-    .split_where(text, c => c is '\r' | '\u{b}' | '\u{85}' | '\u{2028}' | '\u{2029}')
-    .flat_map(line => split_at_page_breaks(line))
-}
+pub fn read_entries(take input: io.Reader) -> List<Entry> {
+  var entries = List<Entry>()
+  each_numbered_line(input, (line_number, line) => {
+    if read_entry(line_number, line) is some(entry) { entries.push(entry) }
+  })
 
-// A page break only ends a line between things that can be seen. Text from a PDF has one at the
-// start of each page's first line, and an editor doesn't count that as another line.
-fn split_at_page_breaks(line: Str) -> List<Str> {
-  parts = line.split('\u{c}').filter(part => not trim_invisible(part).is_empty())
-  if parts.is_empty() { [line] } else { parts }
+  entries
 }
 
 // Returns none if the line is blank or only a note.

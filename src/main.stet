@@ -4,7 +4,7 @@ import scan
 import system
 import ./audit { Audit, has_each_isomer_once }
 import ./captions { has_right_captions }
-import ./entries { Entry, read_entry, split_at_line_breaks }
+import ./entries { read_entries }
 import ./formula { BadFormula, Formula, formula_text, parse_formula }
 import ./kind { Kind }
 import ./naming { name_of }
@@ -81,18 +81,6 @@ fn check(formula: Formula, only: Kind?, file: cli.File?, shows_names: Bool) -> u
   audit = Audit(selection, entries)
   report.print_audit(selection, entries, audit, shows_names)
   if audit.is_perfect() and audit.wrong_captions.is_empty() { 0 } else { 1 }
-}
-
-fn read_entries(take input: io.Reader) -> List<Entry> {
-  var entries = List<Entry>(), line_number = 0
-  input.each_line(bytes => {
-    for line in split_at_line_breaks(bytes.utf8_lossy()) {
-      line_number += 1
-      if read_entry(line_number, line) is some(entry) { entries.push(entry) }
-    }
-  })
-
-  entries
 }
 
 // Prints no name unless every structure has one.
