@@ -5,7 +5,7 @@ import system
 import ./audit { Audit, has_each_isomer_once }
 import ./captions { has_right_captions }
 import ./entries { read_entries }
-import ./formula { BadFormula, Formula, formula_text, parse_formula }
+import ./formula { BadFormula, formula_text, parse_formula }
 import ./kind { Kind }
 import ./naming { name_of }
 import ./notation { parse_structure }
@@ -16,50 +16,63 @@ import ./selection { NoneOfKind, Selection }
 // Counts, draws and names the ring-free isomers of a formula such as C6H14, C4H10O or C5H11Cl, and
 // checks a set of structures such as CC(C)CO, one on each line, from a file or standard input.
 type Command =
-  | count(formula: Text, CountOptions)              // print how many isomers there are
-  | draw(formula: Text, Options)                    // number and draw every isomer
-  | check(formula: Text, file: cli.File?, Options)  // find repeats, omissions and wrong captions
-  | name(structure: Structures)                     // print each structure's name
+  // print how many isomers there are
+  | count(formula: Text, OnlyOption)
+  // number and draw every isomer
+  | draw(formula: Text, NamesOption, OnlyOption)
+  // find repeats, omissions and wrong captions
+  | check(formula: Text, file: cli.File?, NamesOption, OnlyOption)
+  // print each structure's name
+  | name(structure: Structures)
 
-// The last --only counts. It's a list so that a wrong word in an earlier one is still refused.
-data CountOptions {
-  only: List<Kind>,  // cover just one kind, the last given
+data NamesOption {
+  is_given: Bool,  // put each isomer's name after its number
 }
 
-data Options {
-  names: Bool,       // put each isomer's name after its number
-  only: List<Kind>,  // cover just one kind, the last given
+// The last --only counts. It's a list so that a wrong word in an earlier one is still refused.
+data OnlyOption {
+  kinds: List<Kind>,  // cover just one kind, the last given
 }
 
 Command is cli.Cli
-CountOptions is cli.Cli { only as "--only KIND" }
-Options is cli.Cli { only as "--only KIND" }
+NamesOption is cli.Cli { is_given as "--names" }
+OnlyOption is cli.Cli { kinds as "--only KIND" }
 
 // One that begins with a dash is a mistake to report, and not an option.
 type Structures = List<cli.AnyText> where it.size > 0
 
 fn run(command: Command) -> u8 {
   match command {
-    :count(formula, options) =>
-      Console.print("{Selection(parse_formula(formula), options.only.last()).count()}")
-    :draw(formula, options) =>
-      report.print_isomers(Selection(parse_formula(formula), options.only.last()), options.names)
-    :check(formula, file, options) =>
-      return check(parse_formula(formula), options.only.last(), file, options.names)
+    :count(formula, only) => Console.print("{select(formula, only).count()}")
+    :draw(formula, names, only) => report.print_isomers(select(formula, only), names.is_given)
+    :check(formula, file, names, only) => return check(select(formula, only), file, names.is_given)
     :name(structures) => return print_names(structures)
   }
 
   0
 }
 
-fn check(formula: Formula, only: Kind?, file: cli.File?, shows_names: Bool) -> u8 {
+fn select(formula: Str, only: OnlyOption) -> Selection {
+  // The isomers are of that formula, and of the last kind that was given.
+  claim if succeeds {
+    parse_formula(formula) returns parsed
+      and result.catalog.formula == parsed
+      and result.only == only.kinds.last()
+  }
+
+  Selection(parse_formula(formula), only.kinds.last())
+}
+
+fn check(selection: Selection, file: cli.File?, shows_names: Bool) -> u8 {
+  spec formula = selection.catalog.formula
+
   // It passes a set just when that has each wanted isomer once, nothing else and no wrong caption.
   claim read_entries.calls.size <= 1
   claim if succeeds {
     any read_entries(_) returned entries {
       result
-        == if has_each_isomer_once(formula, only, entries)
-            and has_right_captions(formula, only, entries) {
+        == if has_each_isomer_once(formula, selection.only, entries)
+            and has_right_captions(formula, selection.only, entries) {
               0
             } else {
               1
@@ -69,14 +82,13 @@ fn check(formula: Formula, only: Kind?, file: cli.File?, shows_names: Bool) -> u
 
   // It prints one report, which is about that formula, that kind and that set.
   claim if succeeds { report.print_audit.calls.size == 1 }
-  claim before report.print_audit(selection, entries, audit, _) {
-    selection.catalog.formula == formula
-      and selection.only == only
+  claim before report.print_audit(shown, entries, audit, _) {
+    shown.catalog.formula == formula
+      and shown.only == selection.only
       and last read_entries(_) returned entries
-      and last Audit.new(selection, entries) returned audit
+      and last Audit.new(shown, entries) returned audit
   }
 
-  selection = Selection(formula, only)
   entries = read_entries(io.reader_or_stdin(file?.path()))
   audit = Audit(selection, entries)
   report.print_audit(selection, entries, audit, shows_names)
