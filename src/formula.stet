@@ -51,9 +51,8 @@ pub fn parse_formula(text: Str) -> Formula {
   }
 
   counts = count_atoms(text) catch e { fail BadFormula { reason: e.message } }
-  carbon_count = counts.get(:carbon) else fail BadFormula { reason: "it has no carbon" }
-  carbons = Carbons.of(carbon_count)
-    else fail BadFormula { reason: "it has more than {max_carbons} carbons" }
+  check_allowed(counts)
+  carbons = counts.get(:carbon) else 0
   formula = Formula { carbons, family: family_of(counts) }
 
   hydrogens = counts.get(:hydrogen) else 0
@@ -76,13 +75,29 @@ fn count_atoms(text: Str) -> Map<Element, Int> {
   counts
 }
 
-fn family_of(counts: Map<Element, Int>) -> Family {
-  others = counts.filter((element, _) => element is not :carbon | :hydrogen)
-  if others.values().sum() > 1 {
-    fail BadFormula { reason: "it has more than one atom of oxygen or a halogen" }
+// Fails unless a formula may have these atoms, whatever its hydrogens.
+pub fn check_allowed(counts: Map<Element, Int>) {
+  claim if succeeds { 1 <= (counts.get(:carbon) else 0) <= max_carbons }
+  claim if succeeds { heteroatoms(counts).values().sum() <= 1 }
+
+  carbons = counts.get(:carbon) else 0
+  if carbons < 1 { fail BadFormula { reason: "it has no carbon" } }
+  if carbons > max_carbons {
+    fail BadFormula { reason: "it has more than {max_carbons} carbons" }
   }
 
-  match others.keys() {
+  if heteroatoms(counts).values().sum() > 1 {
+    fail BadFormula { reason: "it has more than one atom of oxygen or a halogen" }
+  }
+}
+
+// The atoms that are neither carbon nor hydrogen.
+fn heteroatoms(counts: Map<Element, Int>) -> Map<Element, Int> {
+  counts.filter((element, _) => element is not :carbon | :hydrogen)
+}
+
+fn family_of(counts: Map<Element, Int>) -> Family {
+  match heteroatoms(counts).keys() {
     [] => :alkane
     [:oxygen] => :alcohol_or_ether
     [halogen, ..] => :halide(halogen)

@@ -5,12 +5,12 @@ import system
 import ./audit { Audit, has_each_isomer_once }
 import ./captions { has_right_captions }
 import ./entries { read_entries }
-import ./formula { BadFormula, formula_text, parse_formula }
+import ./formula { BadFormula, check_allowed, parse_formula }
 import ./kind { Kind }
 import ./naming { name_of }
 import ./notation { parse_structure }
 import ./pasted { trim_invisible }
-import ./report
+import ./report { Report, mistake_text }
 import ./selection { NoneOfKind, Selection }
 
 // Counts, draws and names the ring-free isomers of a formula such as C6H14, C4H10O or C5H11Cl, and
@@ -44,8 +44,9 @@ type Structures = List<cli.AnyText> where it.size > 0
 fn run(command: Command) -> u8 {
   match command {
     :count(formula, only) => Console.print("{select(formula, only).count()}")
-    :draw(formula, names, only) => report.print_isomers(select(formula, only), names.is_given)
-    :check(formula, file, names, only) => return check(select(formula, only), file, names.is_given)
+    :draw(formula, names, only) => Report(select(formula, only), names.is_given).print_isomers()
+    :check(formula, file, names, only) =>
+      return check(Report(select(formula, only), names.is_given), file)
     :name(structures) => return print_names(structures)
   }
 
@@ -63,16 +64,17 @@ fn select(formula: Str, only: OnlyOption) -> Selection {
   Selection(parse_formula(formula), only.kinds.last())
 }
 
-fn check(selection: Selection, file: cli.File?, shows_names: Bool) -> u8 {
-  spec formula = selection.catalog.formula
+fn check(report: Report, file: cli.File?) -> u8 {
+  spec formula = report.selection.catalog.formula
+  spec only = report.selection.only
 
   // It passes a set just when that has each wanted isomer once, nothing else and no wrong caption.
   claim read_entries.calls.size <= 1
   claim if succeeds {
     any read_entries(_) returned entries {
       result
-        == if has_each_isomer_once(formula, selection.only, entries)
-            and has_right_captions(formula, selection.only, entries) {
+        == if has_each_isomer_once(formula, only, entries)
+            and has_right_captions(formula, only, entries) {
               0
             } else {
               1
@@ -81,17 +83,16 @@ fn check(selection: Selection, file: cli.File?, shows_names: Bool) -> u8 {
   }
 
   // It prints one report, which is about that formula, that kind and that set.
-  claim if succeeds { report.print_audit.calls.size == 1 }
-  claim before report.print_audit(shown, entries, audit, _) {
-    shown.catalog.formula == formula
-      and shown.only == selection.only
+  claim if succeeds { Report.print_audit.calls.size == 1 }
+  claim before Report.print_audit(printed, entries, audit) {
+    printed == report
       and last read_entries(_) returned entries
-      and last Audit.new(shown, entries) returned audit
+      and last Audit.new(report.selection, entries) returned audit
   }
 
   entries = read_entries(io.reader_or_stdin(file?.path()))
-  audit = Audit(selection, entries)
-  report.print_audit(selection, entries, audit, shows_names)
+  audit = Audit(report.selection, entries)
+  report.print_audit(entries, audit)
   if audit.is_perfect() and audit.wrong_captions.is_empty() { 0 } else { 1 }
 }
 
@@ -102,7 +103,7 @@ fn print_names(structures: Structures) -> u8 {
     text = trim_invisible(structure.text())
     name = name_structure(text) catch failure {
       exit_code = match failure {
-        scan.ParseError(e) => report_error("{text} is {report.mistake_text(e)}")
+        scan.ParseError(e) => report_error("{text} is {mistake_text(e)}")
         BadFormula(bad) => report_error("can't name {text}: {bad.reason}")
       }
 
@@ -118,7 +119,7 @@ fn print_names(structures: Structures) -> u8 {
 
 fn name_structure(text: Str) -> Text {
   molecule = parse_structure(text)
-  _ = parse_formula(formula_text(element => molecule.count(element)))  // It has to be allowed.
+  check_allowed(molecule.atom_counts())
   name_of(molecule)
 }
 

@@ -19,6 +19,10 @@ pub fn Molecule.count(self, element: Element) -> Int {
   @left.count(element) + @right.count(element)
 }
 
+pub fn Molecule.atom_counts(self) -> Map<Element, Int> {
+  Map.of(Element.all, element => (element, @count(element)))
+}
+
 // The groups around the first atom of `right`, which is where writing and drawing begin.
 pub fn Molecule.first_branches(self) -> List<Group> { @right.branches() + [@left] }
 
