@@ -1,5 +1,5 @@
 import ./entries { read_entry }
-import ./formula { parse_formula }
+import ./fixtures { selection_of }
 
 // Lines for a set of pentanes. A number of 0 is a mistake.
 table Line          | text: Str        | number: Int {
@@ -15,7 +15,7 @@ table Line          | text: Str        | number: Int {
 
 test "an audit agrees with a plain reading of the set" (lines: List<Line>) {
   entries = List.filled_by(lines.size, i => read_entry(i + 1, lines[i].text) else panic("blank"))
-  audit = Audit(Selection(parse_formula("C5H12"), none), entries)
+  audit = Audit(selection_of("C5H12"), entries)
   numbers = lines.map(line => line.number)
 
   expect audit.findings.size == lines.size

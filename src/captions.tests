@@ -1,5 +1,5 @@
 import ./entries { read_entry }
-import ./formula { parse_formula }
+import ./fixtures { isomers_of, selection_of }
 import ./notation { parse_structure, structure_text }
 import /test/model { formula_of, other_atoms, typeset_dashes, with_typeset_dashes }
 
@@ -74,7 +74,7 @@ fn wrong_caption_in(selection: Selection, line: Str) -> WrongCaption? {
 }
 
 test "each isomer's caption is wrong for every other, and is traced to its own" {
-  selection = Selection(parse_formula(formula_of(5, each(other_atoms))), none)
+  selection = selection_of(formula_of(5, each(other_atoms)))
   catalog = selection.catalog
   for shown in 1..=catalog.count() {
     (structure, name) = (structure_text(catalog.isomer(shown)), name_of(catalog.isomer(shown)))
@@ -89,9 +89,9 @@ test "each isomer's caption is wrong for every other, and is traced to its own" 
 }
 
 test "a caption's dashes and ligature change nothing but how it's quoted" {
-  selection = Selection(parse_formula(formula_of(4, each(other_atoms))), none)
+  formula = formula_of(4, each(other_atoms))
+  (selection, isomers) = (selection_of(formula), isomers_of(formula))
   (first_dash, fl) = (each(0..typeset_dashes.size), each("fl", "\u{fb02}"))
-  isomers = selection.numbers.map(number => selection.catalog.isomer(number))
   names = isomers.flat_map(isomer => spellings_of(isomer))
   for structure in isomers.map(isomer => structure_text(isomer)) {
     for caption in names + ["3-fluorobutane", "-fl-"] {
@@ -105,6 +105,6 @@ test "a caption's dashes and ligature change nothing but how it's quoted" {
 
 test "a name from another formula, or with the wrong numbering, is no isomer's caption" {
   written = each("propan-1-ol", "1-chlorobutane", "butan-3-ol")
-  expect wrong_caption_in(Selection(parse_formula("C4H10O"), none), "CCCCO: {written}")
+  expect wrong_caption_in(selection_of("C4H10O"), "CCCCO: {written}")
     == WrongCaption { written, name: "butan-1-ol", other_isomer: none }
 }

@@ -1,12 +1,8 @@
-import ./formula { parse_formula }
+import ./fixtures { catalog_of, isomers_of }
 import /test/model { all_graphs, formula_of, graph_of, symbols_of }
 
-fn catalog_of(carbons: Int, other: Str) -> Catalog {
-  Catalog(parse_formula(formula_of(carbons, other)))
-}
-
 fn counts_up_to(carbons: Int, other: Str) -> List<Int> {
-  List.filled_by(carbons, i => Int(catalog_of(i + 1, other).count()))
+  List.filled_by(carbons, i => Int(catalog_of(formula_of(i + 1, other)).count()))
 }
 
 // These are sequences A000602 and A000598 in the On-Line Encyclopedia of Integer Sequences. The
@@ -20,17 +16,16 @@ test "the counts are the published ones" {
 test "the isomers are the model's, each once" {
   carbons = each(1..=7)
   other = each("", "O", "Cl")
-  catalog = catalog_of(carbons, other)
-  listed = List.filled_by(catalog.count(), i => graph_of(catalog.isomer(i + 1)).key())
+  listed = isomers_of(formula_of(carbons, other)).map(isomer => graph_of(isomer).key())
   expect listed.sorted()
     == all_graphs(symbols_of(carbons, other)).map(graph => graph.key()).sorted()
 }
 
 test "an isomer has its own number, and none under another formula" {
-  catalog = catalog_of(6, "Br")
+  catalog = catalog_of("C6H13Br")
   for number in 1..=catalog.count() {
     expect catalog.number_of(catalog.isomer(number)) == number
-    expect catalog_of(6, "I").number_of(catalog.isomer(number)) is none
-    expect catalog_of(5, "Br").number_of(catalog.isomer(number)) is none
+    expect catalog_of("C6H13I").number_of(catalog.isomer(number)) is none
+    expect catalog_of("C5H11Br").number_of(catalog.isomer(number)) is none
   }
 }

@@ -1,5 +1,4 @@
-import ./catalog { Catalog }
-import ./formula { parse_formula }
+import ./fixtures { isomers_of }
 import /test/drawing_model { read_drawing }
 import /test/model { formula_of, graph_of, other_atoms }
 import ./notation { parse_structure }
@@ -7,9 +6,7 @@ import ./notation { parse_structure }
 fn drawing_of(structure: Str) -> Text { draw(parse_structure(structure).standard()) }
 
 test "every drawing reads back as its molecule" {
-  catalog = Catalog(parse_formula(formula_of(each(1..=10), each(other_atoms))))
-  for number in 1..=catalog.count() {
-    isomer = catalog.isomer(number)
+  for isomer in isomers_of(formula_of(each(1..=10), each(other_atoms))) {
     expect read_drawing(draw(isomer)).key() == graph_of(isomer).key()
   }
 }

@@ -1,5 +1,4 @@
-import ./catalog { Catalog }
-import ./formula { parse_formula }
+import ./fixtures { isomers_of }
 import ./notation { parse_structure }
 import /test/model { formula_of, graph_of, other_atoms }
 import /test/name_model { model_name }
@@ -69,20 +68,15 @@ test "locants are compared as numbers" {
   expect comes_before("2-methyl", "10-methyl")
 }
 
-fn isomers_of(carbons: Int, other: Str) -> List<Molecule> {
-  catalog = Catalog(parse_formula(formula_of(carbons, other)))
-  List.filled_by(catalog.count(), i => catalog.isomer(i + 1))
-}
-
 test "a name describes its molecule, and is the one that the model prefers" {
-  for isomer in isomers_of(each(1..=10), each(other_atoms)) {
+  for isomer in isomers_of(formula_of(each(1..=10), each(other_atoms))) {
     (name, graph) = (name_of(isomer), graph_of(isomer))
     expect (name, read_name(name)?.key()) == (model_name(graph), graph.key())
   }
 }
 
 test "a molecule gets one name, however it's written" {
-  for isomer in isomers_of(each(1..=7), each(other_atoms)) {
+  for isomer in isomers_of(formula_of(each(1..=7), each(other_atoms))) {
     for seed in u64(0)..20 {
       text = condensed_text(graph_of(isomer), seed)
       expect (text, named(text)) == (text, name_of(isomer))

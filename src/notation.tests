@@ -1,6 +1,5 @@
 import sim
-import ./catalog { Catalog }
-import ./formula { parse_formula }
+import ./fixtures { catalog_of, isomers_of }
 import /test/model {
   Graph, all_graphs, formula_of, graph_of, other_atoms, symbols_of, typeset_dashes, with_subscripts,
   with_typeset_dashes,
@@ -11,11 +10,6 @@ import /test/textbook { condensed_text }
 fn standard_text(text: Str) -> Text {
   molecule = parse_structure(text) catch e { return "{e.column}: {e.message}" }
   structure_text(molecule.standard())
-}
-
-fn listed(formula: Str) -> Text {
-  catalog = Catalog(parse_formula(formula))
-  List.filled_by(catalog.count(), i => structure_text(catalog.isomer(i + 1))).join(" ")
 }
 
 // Every way to write the part of a graph that begins at `atom`: its branches in every order.
@@ -40,7 +34,7 @@ test "a molecule gets one number, from every atom and with its branches in every
   carbons = each(1..=6)
   other = each(other_atoms)
   shows_hydrogens = each(false, true)
-  catalog = Catalog(parse_formula(formula_of(carbons, other)))
+  catalog = catalog_of(formula_of(carbons, other))
   for graph in all_graphs(symbols_of(carbons, other)) {
     expected = List
       .filled_by(catalog.count(), i => i + 1)
@@ -56,7 +50,7 @@ test "a molecule gets one number, from every atom and with its branches in every
 
 test "a molecule gets one number, however it's condensed" {
   (carbons, other) = (each(1..=6), each(other_atoms))
-  catalog = Catalog(parse_formula(formula_of(carbons, other)))
+  catalog = catalog_of(formula_of(carbons, other))
   for number in 1..=catalog.count() {
     graph = graph_of(catalog.isomer(number))
     for seed in u64(0)..100 {
@@ -67,18 +61,18 @@ test "a molecule gets one number, however it's condensed" {
 }
 
 test "an isomer reads back from its text" {
-  catalog =
-    Catalog(parse_formula(each("C10H22", "C8H18O", "C8H17F", "C8H17Cl", "C8H17Br", "C8H17I")))
-  for number in 1..=catalog.count() {
-    expect parse_structure(structure_text(catalog.isomer(number))).standard()
-      == catalog.isomer(number)
+  for isomer in isomers_of(each("C10H22", "C8H18O", "C8H17F", "C8H17Cl", "C8H17Br", "C8H17I")) {
+    expect parse_structure(structure_text(isomer)).standard() == isomer
   }
 }
 
 test "the longest chains are numbered first, and alcohols before ethers" {
-  expect listed("C6H14") == "CCCCCC CCCC(C)C CCC(C)CC CCC(C)(C)C CC(C)C(C)C"
-  expect listed("C4H9Cl") == "CCCCCl CCC(Cl)C CC(C)CCl CC(C)(Cl)C"
-  expect listed("C4H10O") == "CCCCO CCC(O)C CC(C)CO CC(C)(O)C CCCOC CC(OC)C CCOCC"
+  (formula, listed) = each(
+    ("C6H14", "CCCCCC CCCC(C)C CCC(C)CC CCC(C)(C)C CC(C)C(C)C"),
+    ("C4H9Cl", "CCCCCl CCC(Cl)C CC(C)CCl CC(C)(Cl)C"),
+    ("C4H10O", "CCCCO CCC(O)C CC(C)CO CC(C)(O)C CCCOC CC(OC)C CCOCC"),
+  )
+  expect isomers_of(formula).map(isomer => structure_text(isomer)).join(" ") == listed
 }
 
 test "hydrogens, dashes and repeated branches may be written" {
@@ -419,7 +413,7 @@ test "a structure with a typing slip is read as the model reads it" {
 }
 
 test "a condensed formula with a typing slip is read as the model reads it" (seed: u64) {
-  catalog = Catalog(parse_formula(sim.one_of(["C5H12", "C5H12O", "C4H9Cl"])))
+  catalog = catalog_of(sim.one_of(["C5H12", "C5H12O", "C4H9Cl"]))
   isomer = catalog.isomer(1 + Sim.below(catalog.count()))
   expect_model_agrees_on_slips(condensed_text(graph_of(isomer), seed))
 }
