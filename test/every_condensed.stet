@@ -1,18 +1,16 @@
 // Gives the built program, $PROGRAM, every isomer of the largest formula as a condensed formula.
 import exec
 import io
+import ./listing { read_listing }
 import ./model { with_subscripts, with_typeset_dashes }
-import ./structure_model { read_structure }
 import ./textbook { condensed_text }
 
 fn main() -> u8 {
   program = Env.get("PROGRAM") else panic("PROGRAM isn't set")
-  listing = exec.output("{program} draw C16H34O", timeout: 10m)
+  printed = exec.output("{program} draw C16H34O", timeout: 10m)
   var set = List<Text>()
-  for line in listing.lines() {
-    if not line.starts_with("Isomer ") { continue }
-    graph = read_structure(line.cut_text(": ").1 else "") else panic("can't read {line}")
-    text = condensed_text(graph, u64(set.size))
+  for isomer in read_listing(printed).isomers {
+    text = condensed_text(isomer.graph(), u64(set.size))
     set.push(
       if set.size % 2 == 0 {
         text

@@ -1,5 +1,6 @@
 // What check has to print for a set without captions. It shares no logic with the program's report.
 import ./drawing_model { read_drawing }
+import ./listing { read_listing }
 import ./structure_model { read_structure }
 
 pub data Expected { exit_code: u8, report: Text }
@@ -30,8 +31,8 @@ pub fn expected_check(
   lines: [SetLine],
   noun: Str = "isomer",
 ) -> Expected {
-  isomers = listing.split_text("\nIsomer ").list()[1..]
-  graphs = isomers.map(isomer => read_drawing(isomer.cut('\n').1 else ""))
+  isomers = read_listing(listing).isomers
+  graphs = isomers.map(isomer => read_drawing(isomer.drawing))
   keys = graphs.map(graph => graph.key())
   is_wanted = graphs.map(graph => noun == "isomer" or graph.kind() == noun)
   var report = "", first_lines = Map<Int, Int>(), repeats = 0, mistakes = 0
@@ -65,7 +66,9 @@ pub fn expected_check(
 
   if report.is_empty() { report.add("The set has no structures.\n") }
   for at, isomer in isomers {
-    if is_wanted[at] and not first_lines.has(at) { report.add("\nMissing isomer {isomer}") }
+    if is_wanted[at] and not first_lines.has(at) {
+      report.add("\nMissing isomer {at + 1}: {isomer.structure}\n\n{isomer.drawing}\n")
+    }
   }
 
   wanted = is_wanted.count(is_so => is_so)
