@@ -234,8 +234,8 @@ The tests compare the program with the models in test/, which share none of its 
   have to leave each structure under its right line number.
 - **The commands.** Passing values from one part to the next, and the number that `count` prints,
   are tested by running the commands. All that `check` prints without names or captions is compared
-  with a model on generated sets, with and without `--only`. test/run.sh, test/captions.sh and
-  test/kinds.sh run the largest formulas.
+  with a model on generated sets, with and without `--only`. test/largest_formulas.sh,
+  test/captions.sh and test/kinds.sh run the largest formulas.
 
 ### Checked at run time
 That a command ends without a crash is tested and not proved. Sums and indexes that the compiler

@@ -2,10 +2,7 @@
 # Runs --only through the built program, $PROGRAM, for the smaller formulas with oxygen and the
 # largest. It starts in an empty folder.
 set -eu
-
-expect_equal() {
-  [ "$1" = "$2" ] || { echo "expected '$2', but got '$1'"; exit 1; }
-}
+. "$(dirname "$0")/expect.sh"
 
 # Each kind's listing is just the whole listing's entries that show an OH, or those that don't.
 for carbons in $(seq 2 12) 16; do
