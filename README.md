@@ -1,10 +1,93 @@
 # Every Isomer Once
 
-`isomers` counts, draws and names the ring-free molecules of a formula, and checks a set of
-structures for repeats and omissions. A formula has 1 to 16 carbons, hydrogen, and at most one O, F,
-Cl, Br or I. All bonds are single, and three-dimensional arrangement is ignored.
+`isomers` is for a chemistry illustrator whose figure has to show all the isomers of a formula,
+meaning all the ways that its atoms can be connected. She types the structures in her figure, and
+it says which are repeats and draws any that are missing. It can also check her captions, and count,
+draw and name the isomers for her.
 
-Build it with `stet release -o out/isomers`.
+A formula has 1 to 16 carbons, hydrogen, and at most one O, F, Cl, Br or I. All bonds are single,
+there are no rings, and three-dimensional arrangement is ignored.
+
+To build the program, run `stet release -o out/isomers` in this folder.
+
+## Checking a figure
+Give `check` the formula and the figure's set of structures, one on each line. It reads the set from
+standard input, or from a file if you write `check FORMULA FILE`.
+
+    $ printf '%s\n' 'CCCO' 'HOCH2CH2CH3' 'CO(C)C' 'COCC' | out/isomers check C3H8O
+    Line 1: CCCO is isomer 1.
+    Line 2: HOCH2CH2CH3 is a repeat of isomer 1, from line 1.
+    Line 3: CO(C)C is a mistake: at character 2, this O has 3 bonds, but must have 2.
+    Line 4: COCC is isomer 3.
+
+    Missing isomer 2: CC(O)C
+
+        CH3-CH-CH3
+            |
+            OH
+
+    Incomplete: 2 of 3 isomers of C3H8O, with 1 repeat and 1 mistake.
+
+A line that can't be read, or has another formula, is a mistake. It stands for no isomer, and the
+rest of the set is still checked. A set with every isomer is "Complete", even if the verdict also
+counts repeats, mistakes or wrong captions.
+
+`check` exits with 0 if the set has every isomer once, nothing else and no wrong caption, and
+otherwise with 1. Every command exits with 2 for a formula or a file that it can't use.
+
+## Writing a set
+Write each structure as a chain of atoms, starting from any atom.
+
+- Put each branch in round brackets, after the atom that it hangs from: `CC(C)CO`. A halogen in
+  mid-chain is a branch too: `CC(Cl)C`.
+- Leave the hydrogens out, or write them after their atoms to have them checked as well:
+  `CH3CH(CH3)CH2OH`. Once a hydrogen is written on any carbon, even as `C(H)` or `HC`, none may be
+  left out, so that ethene, `CH2CH2`, can't pass for ethane. The H in `CCOH` isn't on a carbon.
+- A number after a bracket means that many branches on the same atom: `CH3C(CH3)2CH3`. It needs
+  the hydrogens written, so `C(C)4` is a mistake.
+- You may write a bond as a dash, and use subscripts here or in a formula: `CH₃–CH₂–OH`.
+
+Blank lines are skipped, and a `#` that starts a line or follows a space begins a note.
+
+### Captions
+To have a caption checked, put it after a colon: `CC(C)C: 2-methylpropane # figure 2`. It runs from
+the line's first colon outside a note up to any note, and an empty caption is none. Captions are
+checked on repeats too, but not on mistakes.
+
+A caption is right if it's the isomer's [name](#how-names-are-made), ignoring case and the shape of
+brackets. An alcohol's locant may instead go before the stem: `2-Methyl-1-propanol`. Anything else
+is wrong, even a common name or a space inside the name. If a wrong caption would be right for
+another isomer of the formula, the report says which.
+
+    $ printf '%s\n' 'CCCC: butane' 'CC(C)C: Butane' | out/isomers check C4H10
+    Line 1: CCCC is isomer 1.
+    Line 2: CC(C)C is isomer 2.
+    Line 2: the caption should be 2-methylpropane, not Butane, which is isomer 1.
+
+    Complete: 2 of 2 isomers of C4H10, with 0 repeats, 0 mistakes and 1 wrong caption.
+
+### Condensed formulas
+A line that shows every hydrogen may also use these five forms, alone or together. Without the
+hydrogens they're mistakes, as `(C)2CO`, `CCClC` and `C2H5CO` are. So is a double bond or a ring, as
+in `(CH3)2CO` or `(CH2)4O`, and so is any other form, such as `ClH2C-CH3` or `H5C2OH`.
+
+- `(CH2)` is always a link of the chain, and its number repeats it: `CH3(CH2)2CH3` is butane.
+- Any other brackets that begin a line hang from the first atom after them, with or without a dash:
+  `(CH3)3COH`, `(CH3)(C2H5)CH-OH`. Each has to lack just one bond, and joins by the atom that lacks
+  it: `(CH3CH2)2O`. Its inside may begin as a line may: `((CH3)2CH)2O`. A later bracket always joins
+  by its first atom, so write `CH3CH(CH2CH3)OH` and not `CH3CH(CH3CH2)OH`.
+- A line may begin with its first carbon's hydrogens: `H3C-CH3`, `(H3C)2CHOH`. Anywhere else they go
+  after their atom, so `(CH3)2HC-OH` is a mistake.
+- `C2H5` is an ethyl group, joined by its CH2: `C2H5OC2H5`. `C3H7`, `C4H9` and larger groups don't
+  say which shape is meant, so each is a mistake. It's reported at its C, and named in plain digits.
+- A halogen, `OH`, `CH3` or `C2H5` in mid-chain is a branch of the carbon before it, as if in
+  brackets: `CH3CHClCH3`, `CH3CCl(CH3)2`. Any other branch needs its brackets, so `CH3CHOCH3CH3` is
+  a mistake. So is `CH3-CH-Cl-CH3`, since a dash is a bond.
+
+## Counting, drawing and naming
+`count` says how many isomers a formula has, and `draw` numbers and draws them. An isomer's number
+depends only on the formula. Alcohols come before ethers, and within each kind, longer carbon chains
+come first.
 
     $ out/isomers count C7H16
     9
@@ -22,30 +105,32 @@ Build it with `stet release -o out/isomers`.
             |
             CH3
 
-    $ printf '%s\n' 'CCCO' 'HOCH2CH2CH3' 'CO(C)C' 'COCC' | out/isomers check C3H8O
-    Line 1: CCCO is isomer 1.
-    Line 2: HOCH2CH2CH3 is a repeat of isomer 1, from line 1.
-    Line 3: CO(C)C is a mistake: at character 2, this O has 3 bonds, but must have 2.
-    Line 4: COCC is isomer 3.
+`name` prints the name of each structure that it's given.
 
-    Missing isomer 2: CC(O)C
+    $ out/isomers name 'CC(C)C(O)C' CH3OC2H5
+    3-methylbutan-2-ol
+    methoxyethane
 
-        CH3-CH-CH3
-            |
-            OH
+If any structure is a mistake, or has a formula that isn't allowed, `name` prints no names. It
+prints each such structure and its reason on a line of standard error, and exits with 2.
 
-    Incomplete: 2 of 3 isomers of C3H8O, with 1 repeat and 1 mistake.
-
-`check FORMULA FILE` reads the set from a file. It exits with 0 if the set has every isomer once,
-nothing else and no wrong caption, and otherwise with 1. Every command exits with 2 for a formula or
-a file that it can't use. The largest formula, C16H34O, has 251,275 isomers, and takes some seconds
-and 300 to 600 MB. `--names` or a wrong caption adds some more seconds, and checking a set with all
-its captions can take half a minute and 700 MB.
+With `--names`, `draw` and `check` put the name in round brackets after each isomer's number, as in
+`Isomer 2 (2-methylpropane): CC(C)C`. Captions are checked with or without it.
 
 ## Just the alcohols, or just the ethers
 `count`, `draw` and `check` take `--only alcohols` or `--only ethers`. An alcohol has an OH, and an
 ether has its oxygen between two carbons. Each isomer keeps the number that it has without `--only`,
 so the ethers' numbers follow the alcohols'.
+
+    $ out/isomers count --only alcohols C4H10O
+    4
+
+    $ out/isomers draw --only ethers C3H8O
+    C3H8O has 1 ether.
+
+    Isomer 3: CCOC
+
+        CH3-CH2-O-CH3
 
     $ printf '%s\n' 'COCC' 'CCCO' | out/isomers check --only ethers C3H8O
     Line 1: COCC is isomer 3.
@@ -57,72 +142,35 @@ Only that kind is counted, drawn or found missing. A structure of the other kind
 time it comes, so its caption isn't checked. Any other word after `--only`, or a formula that has
 none of that kind, is refused with exit code 2.
 
-## Writing a set
-Put one structure on each line. Blank lines are skipped, and a `#` that starts a line or follows a
-space begins a note. A page break (a form feed) in the middle of a line ends that line, with its
-caption or note. One with only spaces or invisible marks before it on its line, or only those after
-it, adds no line.
-
-- Write a chain of atoms, starting from any atom. Put each branch in round brackets, after the atom
-  that it hangs from: `CC(C)CO`. A halogen in mid-chain is a branch too: `CC(Cl)C`.
-- Leave the hydrogens out, or write them after their atoms to have them checked as well:
-  `CH3CH(CH3)CH2OH`. Once a hydrogen is written on any carbon, even as `C(H)` or `HC`, none may be
-  left out.
+## Limits
+- A caption inside a note, as in `CCCC #1: butane`, isn't checked, and nothing says so.
+- An invisible mark inside a structure is a mistake, and is reported at its position.
+- A tab or a direction mark in a wrong caption is shown as U+FFFD.
+- A set has to be UTF-8. One that's saved as UTF-16 is all mistakes, and one that's saved as
+  Windows-1252 loses its en dashes.
 - Where no carbon shows a hydrogen, a structure can't begin with `OH` and then directly a carbon,
   since that's also how an aldehyde is written. So `OHC-C`, `OHCC` and `OHC` are mistakes, even if
   an alcohol is meant. `HOCC`, `OH-CC`, `CCOH` and `OHCH2CH3` are all ethanol.
-- A number after a bracket means that many branches on the same atom: `CH3C(CH3)2CH3`. It needs
-  the hydrogens written, so `C(C)4` is a mistake. The H of an `OH`, or of an `HO` that begins the
-  structure, is never a carbon's. With no other H, the first number after a bracket is the mistake
-  that's reported, whatever else is wrong. If a structure can't be read and has some other H, it may
-  be unclear whose that is, so any of its mistakes may be reported.
-- A bond may be written as `-`, as any of the hyphens and dashes U+2010 to U+2014, or as the minus
-  sign U+2212. The subscripts ₀ to ₉ are digits, here and in a formula: `CH₃–CH₂–OH`.
+- Just one mistake is reported for each structure. If it has no H but that of an `OH`, or of an `HO`
+  at its start, the first number after a bracket is reported, whatever else is wrong. If it can't be
+  read and has some other H, it may be unclear whose that is, so any of its mistakes may be the one.
+- The largest formula, C16H34O, has 251,275 isomers, and takes some seconds and 300 to 600 MB.
+  `--names` or a wrong caption adds some more seconds, and checking a set with all its captions can
+  take half a minute and 700 MB.
 
-### Captions
-A line's first colon outside a note begins its caption, which runs to any note:
-`CC(C)C: 2-methylpropane # figure 2`. Spaces and invisible marks around it are ignored, and an empty
-caption is none. Captions are checked with or without `--names`, on repeats too, but not on
-mistakes.
+## Pasted text
+You can paste structures and captions from a book, a PDF or a web page.
 
-A caption is right if it's the [name](#names), ignoring case, the shape of brackets, and soft hyphens
-and other invisible marks. The hyphens and dashes U+2010 to U+2014 and the minus sign U+2212 count
-as hyphens, and the ligature U+FB02 counts as "fl". An alcohol's locant may instead go before the
-stem: `2-Methyl-1-propanol`. Anything else is wrong, even a common name or a space inside the name.
-It gets a line after the structure's, and the verdict counts it. If it would be right for another
-isomer of the formula, the line says which:
+- Spaces of any kind and invisible marks, such as a byte-order mark, are ignored around a structure
+  or a caption. Soft hyphens and other invisible marks are ignored inside a caption too.
+- The hyphens and dashes U+2010 to U+2014 and the minus sign U+2212 count as `-` in a structure or
+  a caption.
+- The subscripts ₀ to ₉ count as digits in a formula or a structure.
+- The ligature U+FB02 counts as "fl", but only in a caption.
+- A page break (a form feed) in the middle of a line ends that line, with its caption or note. One
+  with only spaces or invisible marks before it on its line, or only those after it, adds no line.
 
-    Line 2: the caption should be 2-methylpropane, not Butane, which is isomer 1.
-
-### Condensed formulas
-A line that shows every hydrogen may also use these five forms, alone or together. Without the
-hydrogens they're mistakes, as `(C)2CO`, `CCClC` and `C2H5CO` are. So is a double bond or a ring, as
-in `(CH3)2CO` or `(CH2)4O`.
-
-- `(CH2)` is always a link of the chain, and its number repeats it: `CH3(CH2)2CH3` is butane.
-- Any other brackets that begin a line hang from the first atom after them, with or without a dash:
-  `(CH3)3COH`, `(CH3)(C2H5)CH-OH`. Each has to lack just one bond, and joins by the atom that lacks
-  it: `(CH3CH2)2O`. Its inside may begin as a line may: `((CH3)2CH)2O`. A later bracket always joins
-  by its first atom, so write `CH3CH(CH2CH3)OH` and not `CH3CH(CH3CH2)OH`.
-- A line may begin with its first carbon's hydrogens: `H3C-CH3`, `(H3C)2CHOH`. Anywhere else they go
-  after their atom, so `(CH3)2HC-OH` is a mistake.
-- `C2H5` is an ethyl group, joined by its CH2: `C2H5OC2H5`. `C3H7`, `C4H9` and larger groups don't
-  say which shape is meant, so each is a mistake.
-- A halogen, `OH`, `CH3` or `C2H5` in mid-chain is a branch of the carbon before it, as if in
-  brackets: `CH3CHClCH3`, `CH3CCl(CH3)2`. Any other branch needs its brackets. A dash is a bond, so
-  `CH3-CH-Cl-CH3` is a mistake.
-
-## Names
-    $ out/isomers name 'CC(C)C(O)C' CH3OC2H5
-    3-methylbutan-2-ol
-    methoxyethane
-
-If any structure is a mistake, or has a formula that isn't allowed, `name` prints no names. It
-prints that structure and the reason on standard error, and exits with 2.
-
-With `--names`, `draw` and `check` put the name in round brackets after each isomer's number, as in
-`Isomer 2 (2-methylpropane): CC(C)C`.
-
+## How names are made
 Names are IUPAC names in the following style, with stems from meth to hexadec.
 
 The parent is a chain of carbons, numbered from one end, that includes any carbon with an OH.
@@ -193,49 +241,24 @@ what's printed, including every number, name and drawing, unless a rule below sa
   counting, and that no allowed formula is refused are only tested.
 
 ### Only tested
-The tests compare the program with the models in test/, which share none of its logic.
+Most of these tests compare the program with the slow models in test/, which share none of its
+logic. `stet test --thorough --scripts` runs them.
 
-- **Drawings.** Every drawing that `draw` can print, for all 96 formulas, is read back from its
-  characters. It has to show the structure in its heading, with the right formula and every atom's
-  proper bonds, and with any bond to an OH meeting the O. No two may be the same molecule, and there
-  have to be as many as the published counts give.
-- **Names.** Every name that `draw --names` can print, for all 96 formulas, is read back into atoms
-  and bonds. It has to describe the structure in its heading, so no two isomers share one. It also
-  has to be the name from a model that tries every chain in both directions.
-- **Captions.** Generated captions mustn't change how a structure is read, or anything else in a
-  report. Each isomer with 5 carbons is given every caption of its formula, which has to be traced.
-  Invisible marks, spaces and extra hyphens are each tried at every place inside a name. With 4
-  carbons, each kind of dash and the ligature may change nothing but how a caption is quoted.
-  slow/every_caption.sh, which is run by hand, captions all of C16H34O and swaps half of them.
-- **The order.** In each of those listings, alcohols have to come before ethers, and longer chains
-  first.
-- **Kinds.** With 2 to 12 carbons and with 16, `draw --only` has to print just those entries of the
-  whole listing that show an OH, or just those that don't.
-- **Reading a line into atoms and branches.** The program and a model have to agree on every run of
-  up to five of `C O Cl H 2 ( ) -`, on longer generated runs, on structures with a typing slip, and
-  on small ones with 0 to 5 hydrogens on each atom. Every molecule of up to 6 carbons, with oxygen,
-  any halogen or neither, is written from every atom with its branches in every order, and has to
-  get the model's number.
-- **Rings.** Every structure of up to 5 carbons, with O, Cl or neither and no hydrogens, has to be
-  refused once a number, or a ring's pair of numbers, is put anywhere in it. With no H but an
-  oxygen's, a number after a bracket has to be the one reported, among many pairs of other mistakes.
-- **Aldehydes.** Each one with 2 to 6 carbons has to be refused, with its group written as `OHC`,
-  `CHO`, `C(O)H` and in several other ways, and the rest with or without hydrogens.
-- **Condensed formulas.** Each molecule of up to 6 carbons is condensed at random 100 times, and
-  each isomer of C16H34O once, and has to keep its number. With a typing slip, a condensed formula
-  has to be read as the model reads it. The model only tries the condensed forms on a line that it
-  can't read without them, so they mustn't change what another line means. Subscripts and each
-  kind of dash have to give the same molecule, or the same mistake at the same character.
-- **Formulas.** Of those with up to 17 carbons, 37 hydrogens and two other elements, just the
-  allowed ones have to be accepted.
-- **Finding the structures in a set.** No proof says that every line is read. Generated sets have to
-  get the same report with each kind of line ending, and a note or invisible characters around a
-  structure mustn't change how it's read. Page breaks are tried at every place in short lines, and
-  have to leave each structure under its right line number.
-- **The commands.** Passing values from one part to the next, and the number that `count` prints,
-  are tested by running the commands. All that `check` prints without names or captions is compared
-  with a model on generated sets, with and without `--only`. test/largest_formulas.sh,
-  test/captions.sh and test/kinds.sh run the largest formulas.
+- **Drawings and names.** Every drawing and every name, for all 96 formulas, is read back and has to
+  show the right molecule. The isomers have to be in order and as many as the published counts give,
+  and each name has to be the one that a model chooses.
+- **Reading a structure.** The program has to agree with a model on short runs of symbols, on
+  structures with a typing slip, and on every molecule of up to 6 carbons, written in many ways.
+  Rings, double bonds and aldehydes have to be refused.
+- **Reading a set.** No proof says that every line is read. Line endings, page breaks, notes and
+  pasted characters are tested on generated sets and lines.
+- **Captions.** Small isomers are given each other's captions, which have to be traced. A caption
+  mustn't change anything else in a report.
+- **Formulas.** Of those with up to 17 carbons and two other elements, just the allowed ones have to
+  be accepted.
+- **The commands.** What they print is compared with examples, and `check`'s report without names or
+  captions is compared with a model, with and without `--only`. The scripts in test/ run the largest
+  formulas, and slow/every_caption.sh, which is run by hand, captions all of C16H34O.
 
 ### Checked at run time
 That a command ends without a crash is tested and not proved. Sums and indexes that the compiler
