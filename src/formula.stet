@@ -3,7 +3,8 @@ import scan
 import ./element { Element, Halogen, read_count, read_element }
 import ./pasted
 
-// The spec asks for a small formula. NOTES.md says why this is where small ends.
+// The spec asks for a small formula. Each further carbon would multiply the isomers by 2.6, so a
+// larger formula is refused at once and not left to run out of memory.
 pub const max_carbons = 16
 
 pub type Carbons = Int where 1 <= it <= max_carbons
