@@ -201,3 +201,39 @@ test "captions change nothing else in a report" (lines: List<(SetLine, Caption)>
     }
   })
 }
+
+test "a caption inside a note isn't checked" {
+  input = "\u{feff}CCCC #1: 2-methylpropane\r# figure 2\u{2028}CC(C)C: #2 butane\r\n"
+  expected = """
+    Line 1: CCCC is isomer 1.
+    Line 3: CC(C)C is isomer 2.
+
+    Complete: 2 of 2 isomers of C4H10, with 0 repeats and 0 mistakes.
+
+    """
+  expect run_tool("check C4H10", input) == passed(expected)
+}
+
+test "a caption and a structure let off different characters" {
+  input = """
+    CCC\u{fb02}
+    CH3\u{ad}CH2CH2F
+    : 1-fluoropropane
+    FCCC: 1-\u{fb02}uoro\tpropane
+    CH₃CHFCH₃: ₂-fluoropropane
+    """
+  refusal = "expected an element, such as C, O or Cl"
+  expected = """
+    Line 1: CCC\u{fb02} is a mistake: at character 4, {refusal}.
+    Line 2: CH3\u{ad}CH2CH2F is a mistake: at character 4, {refusal}.
+    Line 3: : 1-fluoropropane is a mistake: at character 1, {refusal}.
+    Line 4: FCCC is isomer 1.
+    Line 4: the caption should be 1-fluoropropane, not 1-\u{fb02}uoro\u{fffd}propane.
+    Line 5: CH₃CHFCH₃ is isomer 2.
+    Line 5: the caption should be 2-fluoropropane, not ₂-fluoropropane.
+
+    Complete: 2 of 2 isomers of C3H7F, with 0 repeats, 3 mistakes and 2 wrong captions.
+
+    """
+  expect run_tool("check C3H7F", input) == failed(expected)
+}

@@ -17,6 +17,7 @@ test "name prints no name if a structure has none, and says why" {
     ("H-H", "can't name H-H: it has no carbon"),
     ("O", "can't name O: it has no carbon"),
     (too_long, "can't name {too_long}: it has more than 16 carbons"),
+    ("CH3(CH2)15CH3", "can't name CH3(CH2)15CH3: it has more than 16 carbons"),
     ("C=C", "C=C is a mistake: at character 2, only single bonds are allowed"),
     ("-CH3", "-CH3 is a mistake: at character 1, expected an element, such as C, O or Cl"),
     ("C:x", "C:x is a mistake: at character 2, expected an element, such as C, O or Cl"),

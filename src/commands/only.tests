@@ -11,6 +11,7 @@ test "count --only prints the number of that kind" {
     ("--only ethers C6H14O", 15),
     ("C4H9OH --only=ethers", 3),
     ("--only ethers --only alcohols C4H10O", 4),
+    ("--only alcohols C₄H₉OH --only ethers", 3),
   )
   expect run_tool("count {arguments}") == passed("{count}\n")
 }
@@ -135,4 +136,28 @@ test "any other word after --only is refused" {
     before = run_command("{command} --only {word} C4H10O")
     expect before.exit_code == 2 and before.stdout.is_empty()
   })
+}
+
+test "the ethers are drawn under the numbers that follow the alcohols'" {
+  expected = """
+    C4H10O has 3 ethers.
+
+    Isomer 5: CCCOC
+
+        CH3-CH2-CH2-O-CH3
+
+    Isomer 6: CC(OC)C
+
+        CH3-CH--CH3
+            |
+            O
+            |
+            CH3
+
+    Isomer 7: CCOCC
+
+        CH3-CH2-O-CH2-CH3
+
+    """
+  expect run_tool("draw --only ethers C4H10O") == passed(expected)
 }

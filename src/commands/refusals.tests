@@ -18,3 +18,8 @@ test "a command without its operand exits with 2" {
 }
 
 test "--help prints the usage" { expect run_tool("--help").stdout.contains("usage") }
+
+test "count takes no --names" {
+  counted = run_tool("count --names C4H10")
+  expect counted.exit_code == 2 and counted.stdout.is_empty() and counted.stderr.contains("names")
+}

@@ -151,3 +151,17 @@ test "a line of stray bytes is a mistake, and can't reach the terminal" {
   expect checked.stdout.ends_with("1 of 1 isomer of CH4, with 0 repeats and 1 mistake.\n")
   expect not checked.stdout.has(0x1b)
 }
+
+test "a set with only notes and blank lines has no structures" {
+  expected = """
+    The set has no structures.
+
+    Missing isomer 1: CO
+
+        CH3-OH
+
+    Incomplete: 0 of 1 isomer of CH4O, with 0 repeats and 0 mistakes.
+
+    """
+  expect run_tool("check CH4O", "# nothing yet\n\n") == failed(expected)
+}

@@ -285,3 +285,28 @@ test "the H of an OH doesn't change which mistake is reported" {
     """
   expect run_tool("check CH4O", input) == failed(expected)
 }
+
+test "a chlorine isn't taken for a carbon, and each line gets the mistake of its own reading" {
+  input = """
+    OHCl
+    OHCCl
+    H3CCl
+    H3Cl
+    CCClCOH
+    (C)2COH
+    HC(C)2Cl
+    """
+  expected = """
+    Line 1: OHCl is a mistake: it's HClO, not CH3Cl.
+    Line 2: OHCCl is {aldehyde_mistake}.
+    Line 3: H3CCl is isomer 1.
+    Line 4: H3Cl is a mistake: at character 2, a number can't go here, and rings aren't allowed.
+    Line 5: CCClCOH is a mistake: at character 3, this Cl has 2 bonds, but must have 1.
+    Line 6: (C)2COH is a mistake: at character 4, a number after a bracket needs the hydrogens written.
+    Line 7: HC(C)2Cl is a mistake: at character 4, this C has 1 bond, but must have 4.
+
+    Complete: 1 of 1 isomer of CH3Cl, with 0 repeats and 6 mistakes.
+
+    """
+  expect run_tool("check CH3Cl", input) == failed(expected)
+}
